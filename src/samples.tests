@@ -1,0 +1,25 @@
+// A small survey that several files' tests share.
+import json
+import ./survey { Survey }
+
+pub const business_json = `
+  {
+    "questions": {
+      "sector":  {"categories": ["fishing", "retail", "tourism"], "trust": 9},
+      "boats":   {"categories": ["none", "one", "several"], "trust": 3},
+      "staff":   {"categories": ["none", "few", "many"], "trust": 5},
+      "payroll": {"categories": ["none", "low", "high"], "trust": 2},
+      "island":  {"categories": ["north", "south"], "trust": 8}
+    },
+    "rules": {
+      "fishers have boats": {"when": {"sector": ["fishing"]}, "then": {"boats": ["one", "several"]}},
+      "no staff, no payroll": {"when": {"staff": ["none"]}, "then": {"payroll": ["none"]}},
+      "staff are paid": {"when": {"staff": ["few", "many"]}, "then": {"payroll": ["low", "high"]}}
+    },
+    "donor_limit": 2
+  }
+  `
+
+pub fn business() -> Survey {
+  json.decode<Survey>(business_json) catch e { panic("{e}") }
+}

@@ -1,0 +1,37 @@
+// The routes for storing and reading a survey's questions and rules.
+import error
+import server/http { Request, Response, SignedIn, Staff }
+import server/verbs { Verbs }
+import ./state { database }
+import ./survey { Mistake, Name, Survey }
+
+pub fn add_routes(edit router: http.Router<Text>) {
+  router.read("GET /surveys/:survey_id", show)
+  router.with(http.Options { max_body: 1 << 20 }, group => {
+    // allow(mass-assignment): the chief sets every field of a survey.
+    group.write("PUT /surveys/:survey_id", define)
+  })
+}
+
+fn show(_: SignedIn<Text>, survey_id: Name) -> Survey {
+  error.found(database.state().surveys.get(survey_id)).value
+}
+
+fn define(chief: Staff<Text>, request: Request, survey_id: Name, survey: Survey) -> Response {
+  if survey.first_mistake() is some(mistake) { fail refusal(mistake) }
+  database.write(request, chief, (state, _) => {
+    is_new = not state.surveys.has(survey_id)
+    state.surveys.put(survey_id, Frozen.of(survey))
+    http.empty(if is_new { 201 } else { 204 })
+  })
+}
+
+fn refusal(mistake: Mistake) -> error.Error {
+  reason = match mistake.kind {
+    :requires_nothing => error.bad_request("has to name a question")
+    :unknown_question => error.bad_request("isn't one of the survey's questions")
+    :unknown_category => error.bad_request("lists a category that the question doesn't have")
+  }
+
+  error.with_field(reason, mistake.path)
+}

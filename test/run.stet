@@ -1,0 +1,53 @@
+// A check of the built server, for what a simulation can't show: real sockets and files.
+//
+// It's run in an empty folder, with the program's path in PROGRAM, a free port in PORT, and its
+// address in URL.
+import exec
+import json { Json }
+import settings
+import unix
+import web
+
+data Login is Json { name: Text, password: Text }
+data Session is Json { token: Text }
+
+const survey =
+  `{"questions":{"boats":{"categories":["none"],"trust":1}},"rules":{},"donor_limit":1}`
+
+// Starts the server, and waits until it says that it's ready.
+fn start() -> exec.Child {
+  program = settings.program("PROGRAM") else panic("PROGRAM isn't set")
+  options = exec.Start {
+    output: :pipe,
+    error: :inherit,
+    env: [
+      exec.Variable { name: "CHIEF_NAME", value: "chief" },
+      exec.Variable { name: "CHIEF_PASSWORD", value: "a long password" },
+    ],
+    overrides: exec.any_environment(),
+  }
+
+  :started(server) = exec.start(program, options) else panic("the server didn't start")
+  if Exec.stream(server, :output)?.next() is none { panic("the server didn't start") }
+  server
+}
+
+fn main() {
+  url = settings.url("URL") else panic("URL isn't set")
+  var api = web.Client { site: web.site(url) }, server = start()
+  login = Login { name: "chief", password: "a long password" }
+  token = api.post_json<Session>("/login", json.encode(login)).token
+  api.auth = web.bearer_from_secret(copy token, url)
+  _ = api.request("/surveys/2027", web.Request { method: "PUT", body: :json(survey) })
+
+  // The survey is really on the disk.
+  _ = exec.stop(server, :kill, 0s)
+  server = start()
+  if api.get_json<json.RawJson>("/surveys/2027").text() != survey { panic("the survey is lost") }
+
+  // On Windows, :term is a kill.
+  stopped = exec.stop(server, :term, 10s)
+  if stopped is not :exited(0) and Process.system() is not :windows {
+    panic("the server didn't stop cleanly")
+  }
+}
