@@ -12,6 +12,12 @@ fn log_in(name: Str) -> TestClient {
     .with_login(anonymous().post("/login", "name={name}&password={name}+password", :form))
 }
 
+// Has the chief add an assistant, and returns their id.
+fn hire(chief: TestClient, name: Str) -> Text {
+  account = json.object().put("name", name).put("password", "{name} password").finish()
+  chief.post("/assistants", account).text_at("id")
+}
+
 test "the chief stores a survey, and it survives a crash" with scenarios {
   with_server(() => {
     chief = log_in("chief")
@@ -42,5 +48,43 @@ test "a survey with a mistake is refused, and the reply says where it is" with s
     reply = chief.put("/surveys/2027", business_json.replace(right, wrong))
     expect reply.status() == 400 and reply.text_at("field") == field
     expect chief.get("/surveys/2027").status() == 404
+  })
+}
+
+test "an assistant can read a survey, but can't change it or the accounts" with scenarios {
+  with_server(() => {
+    chief = log_in("chief")
+    id = hire(chief, "ann")
+    ann = log_in("ann")
+    expect chief.put("/surveys/2027", business_json).status() == 201
+    expect ann.get("/surveys/2027").status() == 200
+    expect ann.put("/surveys/2027", business_json).status() == 403
+    expect ann.post("/assistants", `{"name":"bo","password":"bo password"}`).status() == 403
+    expect ann.delete("/assistants/{id}").status() == 403
+  })
+}
+
+test "a removed assistant is shut out, and the chief can't be removed" with scenarios {
+  with_server(() => {
+    chief = log_in("chief")
+    id = hire(chief, "ann")
+    ann = log_in("ann")
+    expect chief.get("/assistants").json_at("assistants")
+      == "[{json.object().put("id", id).put("name", "ann").finish()}]"
+    expect chief.delete("/assistants/{id}").status() == 204
+    expect ann.get("/surveys/2027").status() == 401
+
+    chief_id = anonymous().post("/login", "name=chief&password=chief+password", :form).text_at("id")
+    expect chief.delete("/assistants/{chief_id}").status() == 404
+  })
+}
+
+test "a new password ends the old sessions" with scenarios {
+  with_server(() => {
+    chief = log_in("chief")
+    reply = chief.post("/password", `{"old_password":"chief password","new_password":"a new one!"}`)
+    expect chief.get("/assistants").status() == 401
+    expect as_user("chief").with_login(reply).get("/assistants").status() == 200
+    expect anonymous().post("/login", "name=chief&password=chief+password", :form).status() == 401
   })
 }
