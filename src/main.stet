@@ -10,12 +10,14 @@ import server/http
 import server/members
 import server/saved_state
 import ./accounts
+import ./form_routes
 import ./state { chief_role, database }
 import ./survey_routes
 
 fn add_routes(edit router: http.Router<Text>) {
   accounts.add_routes(edit router)
   survey_routes.add_routes(edit router)
+  form_routes.add_routes(edit router)
   router.health("/healthz", () => true)
 }
 
@@ -28,9 +30,9 @@ fn main() {
   host = settings.host("HOST") else "127.0.0.1"
   port = settings.port("PORT") else 8080
   http_config = http.Config {
-    max_body: 65_536,
+    max_body: 256 << 10,
     staff_role: chief_role,
-    logged_params: ["survey_id", "assistant_id"],
+    logged_params: ["survey_id", "form_id", "assistant_id"],
   }
 
   // Check the settings first, since opening the data may upgrade it, and that can't be undone.

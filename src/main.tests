@@ -1,7 +1,7 @@
 // These tests run the real server on a simulated network, disk and clock.
 import json
-import server/scenarios { TestClient, anonymous, as_user, kill, start }
-import ./samples { business, business_json }
+import server/scenarios { Reply, TestClient, anonymous, as_user, kill, start }
+import ./samples { answers_of, business, business_json }
 
 fn with_server(scenario: fn()) {
   scenarios.run(main, settings: ["CHIEF_NAME=chief", "CHIEF_PASSWORD=chief password"], scenario)
@@ -17,6 +17,22 @@ fn hire(chief: TestClient, name: Str) -> Text {
   account = json.object().put("name", name).put("password", "{name} password").finish()
   chief.post("/assistants", account).text_at("id")
 }
+
+// Runs a scene with the chief and an assistant, once the sample survey is stored as "2027".
+fn with_office(scene: fn(TestClient, TestClient)) {
+  with_server(() => {
+    chief = log_in("chief")
+    _ = hire(chief, "ann")
+    expect chief.put("/surveys/2027", business_json).status() == 201
+    scene(chief, log_in("ann"))
+  })
+}
+
+fn submit(client: TestClient, id: Str, line: Str) -> Reply {
+  client.put("/surveys/2027/forms/{id}", json.object().put("answers", answers_of(line)).finish())
+}
+
+fn get_form(client: TestClient, id: Str) -> Reply { client.get("/surveys/2027/forms/{id}") }
 
 test "the chief stores a survey, and it survives a crash" with scenarios {
   with_server(() => {
@@ -86,5 +102,59 @@ test "a new password ends the old sessions" with scenarios {
     expect chief.get("/assistants").status() == 401
     expect as_user("chief").with_login(reply).get("/assistants").status() == 200
     expect anonymous().post("/login", "name=chief&password=chief+password", :form).status() == 401
+  })
+}
+
+test "a submitted form is checked against the rules" with scenarios {
+  with_office((_, ann) => {
+    clean = submit(ann, "a", "fishing one few low north")
+    expect clean.status() == 201 and clean.text_at("status") == "clean"
+
+    faulty = submit(ann, "b", "fishing none few low -")
+    expect faulty.status() == 201 and faulty.text_at("status") != "clean"
+    expect faulty.json_at("broken_rules") == `["fishers have boats"]`
+    expect faulty.json_at("invalid_fields") == `["island"]`
+    expect get_form(ann, "b").body == faulty.body
+  })
+}
+
+test "answers are kept as they were written, and can't be replaced" with scenarios {
+  with_office((chief, ann) => {
+    answers = `{"staff":" Few ","sector":"pêche \"côtière\"","boats":""}`
+    for status in [201, 200] {
+      expect ann.put("/surveys/2027/forms/a", "\{\"answers\":{answers}}").status() == status
+    }
+
+    expect submit(chief, "a", "fishing one few low north").status() == 409
+    kill()
+    start([])
+    expect get_form(ann, "a").json_at("answers") == answers
+  })
+}
+
+test "a form that the survey can't hold as it was sent is refused" with scenarios {
+  body = each(
+    `{"answers":{"boat":"one"}}`,
+    `{"answers":{"boats":"one","boats":"none"}}`,
+    `{"answers":{"boats":1}}`,
+  )
+
+  with_office((_, ann) => {
+    expect ann.put("/surveys/2027/forms/a", body).status() == 400
+    expect get_form(ann, "a").status() == 404
+    expect ann.put("/surveys/2028/forms/a", `{"answers":{}}`).status() == 404
+  })
+}
+
+test "forms are listed a page at a time, and by status" with scenarios {
+  with_office((_, ann) => {
+    for id in ["c", "a", "d"] { _ = submit(ann, id, "retail none few low north") }
+    _ = submit(ann, "b", "fishing none few low north")
+    expect ann.get("/surveys/2027/forms").int_at("forms.size") == 4
+
+    first = ann.get("/surveys/2027/forms?status=clean&limit=2")
+    expect first.text_at("forms.0.id") == "a" and first.text_at("forms.1.id") == "c"
+    last = ann.get("/surveys/2027/forms?status=clean&limit=2&from={first.text_at("next")}")
+    expect last.text_at("forms.0.id") == "d" and last.json_at("next") == "null"
   })
 }

@@ -1,5 +1,6 @@
 // A small survey that several files' tests share.
 import json
+import ./checking { Answers }
 import ./survey { Survey }
 
 pub const business_json = `
@@ -22,4 +23,15 @@ pub const business_json = `
 
 pub fn business() -> Survey {
   json.decode<Survey>(business_json) catch e { panic("{e}") }
+}
+
+// Reads answers in the order of the questions, as in "fishing one few low north". "-" is a blank.
+pub fn answers_of(line: Str) -> Answers {
+  var answers: Answers = Map()
+  names = business().questions.keys()
+  for at, word in line.split(' ').list() {
+    if word != "-" { answers[names[at]] = word }
+  }
+
+  answers
 }

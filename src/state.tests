@@ -1,6 +1,6 @@
 // These tests break each rule in `State.rules` on purpose. The routes never do, so nothing else
 // would notice if a rule were weakened or removed.
-import ./samples { business }
+import ./samples { answers_of, business }
 
 // Returns the name of the rule that stops someone with `role` from making this edit, if one does.
 fn refusal(before: State, role: Int, make_edit: fn(edit State)) -> Text? {
@@ -15,4 +15,29 @@ test "only the chief changes a survey" {
   expect refusal(State {}, chief_role, state => state.surveys.put("s", survey)) is none
   expect refusal(State {}, 0, state => state.surveys.put("s", survey))
     == "only the chief changes a survey"
+}
+
+fn form_of(line: Str) -> Form { Form { answers: answers_of(line) } }
+
+test "the original answers are kept exactly" {
+  var before = State {}
+  before.forms.put(("s", "a"), form_of("fishing none few low north"))
+  rule = "the original answers are kept exactly"
+  expect refusal(before, chief_role, state => state.forms.remove(("s", "a"))) == rule
+
+  altered = form_of(each("fishing one few low north", "fishing none few low -"))
+  expect refusal(before, chief_role, state => state.forms.put(("s", "a"), altered)) == rule
+  expect refusal(before, 0, state => state.forms.put(("s", "b"), altered)) is none
+}
+
+test "a survey has at most 10,000 forms" {
+  var before = State {}
+  form = form_of("retail")
+  for i in 1..10_000 { before.forms.put(("s", "{i}"), form) }
+
+  expect refusal(before, 0, state => state.forms.put(("s", "a"), form)) is none
+  before.forms.put(("s", "a"), form)
+  expect refusal(before, 0, state => state.forms.put(("s", "b"), form))
+    == "This survey already has 10,000 forms."
+  expect refusal(before, 0, state => state.forms.put(("other", "b"), form)) is none
 }

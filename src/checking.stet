@@ -1,0 +1,37 @@
+// Checking a form's answers against a survey. This is the one definition of "clean".
+import ./survey { Conditions, Name, Rule, Survey }
+
+// What the respondent wrote, which may be none of the question's categories.
+pub type Answer = Text where it.size <= 200
+
+// By the question's name. A question that was left blank may be missing.
+pub type Answers = Map<Name, Answer>
+
+// Returns true if every question is answered with one of its categories, and no rule is broken.
+pub fn is_clean(survey: Survey, answers: Answers) -> Bool {
+  survey.questions.all((name, question) => is_one_of(answers, name, question.categories))
+    and survey.rules.all((_, rule) => not breaks(answers, rule))
+}
+
+// Returns the questions that are blank, or whose answer is none of their categories.
+pub fn invalid_fields(survey: Survey, answers: Answers) -> List<Name> {
+  survey.questions.filter_map((name, question) => {
+    if is_one_of(answers, name, question.categories) { none } else { some(name) }
+  })
+}
+
+pub fn broken_rules(survey: Survey, answers: Answers) -> List<Name> {
+  survey.rules.filter_map((name, rule) => if breaks(answers, rule) { some(name) } else { none })
+}
+
+fn breaks(answers: Answers, rule: Rule) -> Bool {
+  meets(answers, rule.when) and not meets(answers, rule.then)
+}
+
+fn meets(answers: Answers, conditions: Conditions) -> Bool {
+  conditions.all((name, categories) => is_one_of(answers, name, categories))
+}
+
+fn is_one_of(answers: Answers, name: Name, categories: Set<Name>) -> Bool {
+  answers.get(name) is some(answer) and categories.has(answer)
+}

@@ -1,0 +1,75 @@
+// The routes for submitting and reading forms.
+import error
+import json { Json }
+import server/http { Request, Response, SignedIn }
+import server/verbs { Verbs }
+import ./checking { Answers }
+import ./form_view { FormView, Status }
+import ./state { database, Form }
+import ./survey { Name, Survey }
+
+pub fn add_routes(edit router: http.Router<Text>) {
+  router.read("GET /surveys/:survey_id/forms", list)
+  router.read("GET /surveys/:survey_id/forms/:form_id", show)
+  router.write("PUT /surveys/:survey_id/forms/:form_id", submit)
+}
+
+type PageSize = Int where 1 <= it <= 200
+data Wanted is http.Query { status: Status? = none, from: Text = "", limit: PageSize = 50 }
+
+data FormPage { forms: List<FormView>, next: Text? }
+FormPage is Json { writes_null = true }
+
+fn list(_: SignedIn<Text>, request: Request, survey_id: Name, wanted: Wanted) -> FormPage {
+  database.read(request, state => {
+    survey = error.found(state.surveys.get(survey_id))
+    rows = state.forms.all().under(survey_id)
+    page = rows.page(wanted.from, wanted.limit, ((_, form_id), form) => {
+      view = form_view.of(survey.value, form_id, form)
+      if wanted.status is none or wanted.status == view.status { some(view) } else { none }
+    })
+
+    FormPage { forms: page.items, next: page.next }
+  })
+}
+
+fn show(_: SignedIn<Text>, survey_id: Name, form_id: Name) -> FormView {
+  view_of(survey_id, form_id)
+}
+
+fn view_of(survey_id: Name, form_id: Name) -> FormView {
+  state = database.state()
+  survey = error.found(state.surveys.get(survey_id))
+  form_view.of(survey.value, form_id, error.found(state.forms.get((survey_id, form_id))))
+}
+
+data Submission is Json { answers: Answers }
+
+// The assistant chooses the form's id, so a form that's sent twice is only stored once.
+fn submit(caller: SignedIn<Text>, survey_id: Name, form_id: Name, sent: Submission) -> Response {
+  is_new = database.change(caller, (state, _) => {
+    survey = error.found(state.surveys.get(survey_id))
+    if state.forms.get((survey_id, form_id)) is some(form) {
+      if form.answers == sent.answers { return false }
+      fail error.conflict("that form was submitted with other answers", code: "already_submitted")
+    }
+
+    check_questions(survey.value, sent.answers)
+    state.forms.insert((survey_id, form_id), Form { answers: sent.answers })
+    true
+  })
+
+  http.json_of(if is_new { 201 } else { 200 }, view_of(survey_id, form_id))
+}
+
+// A misspelled question would count as a blank, and its real answer would be replaced.
+fn check_questions(survey: Survey, answers: Answers) {
+  for name, _ in answers {
+    if not survey.questions.has(name) {
+      fail error.with_field(
+        error.bad_request("isn't one of the survey's questions"),
+        "answers.{name}",
+      )
+    }
+  }
+}
