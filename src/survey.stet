@@ -11,7 +11,7 @@ pub type Categories = Set<Name> where 1 <= it.size <= 1_000
 pub data Question { categories: Categories, trust: Trust }
 
 // Answers meet this if each question that it names is answered with one of the listed categories.
-pub type Conditions = Map<Name, Categories>
+pub type Conditions = Map<Name, Categories> where it.size <= 20
 
 // Answers that meet `when` have to meet `then`. A rule with no `when` always applies.
 pub data Rule { when: Conditions = Map(), then: Conditions }

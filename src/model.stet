@@ -1,0 +1,60 @@
+// A survey in numbers, for the search. A field is a question's position in the survey, and a value
+// is a category's position in its question.
+import bitset { BitSet }
+import ./checking { Answers }
+import ./survey { Categories, Name, Rule, Survey, Trust }
+
+pub data Field { name: Name, trust: Trust, values: Map<Name, Size> }
+
+pub data Term { field: Size, values: BitSet }
+
+// A combination that isn't allowed: every term's field has one of that term's values. No two of its
+// terms have the same field.
+pub data Conflict { terms: List<Term> }
+
+pub data Model { fields: List<Field>, conflicts: List<Conflict> }
+
+// The survey mustn't have a mistake.
+pub fn of(survey: Survey) -> Model {
+  fields = survey.questions.map((name, question) => {
+    Field { name, trust: question.trust, values: positions(question.categories.keys()) }
+  })
+
+  var model = Model { fields, conflicts: [] }
+  field_numbers = positions(survey.questions.keys())
+  for _, rule in survey.rules { model.add_rule(rule, field_numbers) }
+  model
+}
+
+fn positions(names: [Name]) -> Map<Name, Size> {
+  var found = Map<Name, Size>()
+  for at, name in names { found[name] = at }
+  found
+}
+
+// A rule has a conflict for each question in its `then`: `when` is met, and that question isn't.
+fn Model.add_rule(edit self, rule: Rule, field_numbers: Map<Name, Size>) {
+  when = rule.when.map((name, categories) => @term(field_numbers[name], categories))
+  for name, categories in rule.then {
+    Term { field, values: allowed } = @term(field_numbers[name], categories)
+    var terms = copy when
+    if edit terms.first_where(term => term.field == field) is some(shared_term) {
+      shared_term.values.remove_all(allowed)
+    } else {
+      terms.push(Term { field, values: allowed.complement(@fields[field].values.size) })
+    }
+
+    @conflicts.push(Conflict { terms })
+  }
+}
+
+fn Model.term(self, field: Size, categories: Categories) -> Term {
+  Term { field, values: BitSet.of(categories.map(name => @fields[field].values[name])) }
+}
+
+// Returns each field's value, or none if it's blank or none of the question's categories.
+pub fn Model.values_of(self, answers: Answers) -> List<Size?> {
+  @fields.map(field => field.values.get(try answers.get(field.name)))
+}
+
+pub fn Field.all_values(self) -> BitSet { BitSet.new().complement(@values.size) }

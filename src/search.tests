@@ -1,0 +1,58 @@
+import json
+import random
+import ./checking { Answers }
+import ./samples { answers_of, business, business_json }
+import ./survey { Name, Survey }
+import ./worlds
+
+fn fields_to_change(survey: Survey, answers: Answers, steps: Int = 1_000_000) -> List<Name>? {
+  coded = model.of(survey)
+  var budget = Budget { steps_left: steps }
+  options = coded.fields.map(field => field.all_values())
+  repair = try cheapest(coded, coded.values_of(answers), options, edit budget)
+  repair.fields.map(field => coded.fields[field].name)
+}
+
+fn changes(survey: Survey, line: Str) -> Text? {
+  fields_to_change(survey, answers_of(line)).map(names => names.join(" "))
+}
+
+test "the less trusted side of a contradiction is changed" {
+  expect changes(business(), "fishing one few low north") == ""
+  expect changes(business(), "fishing none few low north") == "boats"
+  expect changes(business(), "fishing none none high north") == "boats payroll"
+}
+
+test "a blank has to be changed, and then it may settle a rule for nothing" {
+  expect changes(business(), "- none few low north") == "sector"
+}
+
+test "one trusted field is changed sooner than two doubtful ones" {
+  survey = json.decode<Survey>(
+    business_json
+      .replace(`"trust": 9`, `"trust": 1000`)
+      .replace(`["one", "several"]}}`, `["one", "several"], "island": ["south"]}}`)
+  )
+  expect changes(survey, "fishing none few low north") == "sector"
+}
+
+test "a search that runs out of steps says so" {
+  expect fields_to_change(
+    business(),
+    answers_of("fishing none none high north"),
+    steps: 20,
+  ) fails OutOfSteps {}
+}
+
+test "the search finds a set that's as good as the best of all combinations" (seed: u64) {
+  var rng = random.new(seed)
+  for _ in 0..20 {
+    survey = worlds.random_survey(edit rng)
+    answers = worlds.random_answers(edit rng, survey)
+    best = worlds.best_sets(survey, answers, [])
+    match fields_to_change(survey, answers) {
+      some(names) => expect best.has(names)
+      none => expect best.is_empty()
+    }
+  }
+}
