@@ -1,7 +1,7 @@
 // A survey in numbers, for the search. A field is a question's position in the survey, and a value
 // is a category's position in its question.
 import bitset { BitSet }
-import ./checking { Answers }
+import ./checking { Answer, Answers }
 import ./survey { Categories, Name, Rule, Survey, Trust }
 
 pub data Field { name: Name, trust: Trust, values: Map<Name, Size> }
@@ -58,3 +58,8 @@ pub fn Model.values_of(self, answers: Answers) -> List<Size?> {
 }
 
 pub fn Field.all_values(self) -> BitSet { BitSet.new().complement(@values.size) }
+
+// Returns the names of a field's question and of a value's category.
+pub fn Model.answer(self, field: Size, value: Size) -> (Name, Answer) {
+  (@fields[field].name, @fields[field].values.keys()[value])
+}

@@ -22,7 +22,7 @@ const cost_of_any_change = 1_000_000
 pub data Repair { fields: List<Size>, cost: Int }
 
 // Returns the cheapest fields to change so that each has one of its options and there's no
-// conflict, or none if that can't be done for `max_cost`. Every field needs at least one option.
+// conflict, or none if that can't be done for `max_cost`.
 pub fn cheapest(
   model: Model,
   given: [Size?],
@@ -30,6 +30,7 @@ pub fn cheapest(
   edit budget: Budget,
   max_cost: Int = Int.max_value(),
 ) -> Repair? {
+  if options.any(values => values.is_empty()) { return none }
   costs = model.fields.map(field => cost_of_any_change + field.trust)
   var search = Search { conflicts: model.conflicts[..], given, costs, max_cost }
   search.explore(options, List.filled_by(model.conflicts.size, at => Size(at)), edit budget)

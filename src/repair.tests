@@ -1,0 +1,111 @@
+import json
+import random
+import ./samples { answers_of, business, business_json }
+import ./worlds
+
+fn repairer_with(donors: [Str], survey: Survey = business()) -> Repairer {
+  var repairer = Repairer(survey)
+  for at, line in donors { repairer.add_donor("d{at}", answers_of(line), 0) }
+  repairer
+}
+
+// Returns the finding in a few words.
+fn Repairer.outcome(edit self, line: Str, confirmed: [Name] = [], steps: Int = 1_000_000) -> Text {
+  var budget = Budget { steps_left: steps }
+  match @repair(answers_of(line), Set.of(confirmed), edit budget) {
+    :proposed(correction) => {
+      changes = correction.changes.map((name, answer) => "{name}={answer}")
+      "{changes.join(" ")} from {correction.donor}"
+    }
+    :no_donor(names) => "no donor for {names.join(" ")}"
+    :impossible => "impossible"
+    :too_hard => "too hard"
+  }
+}
+
+const no_boats = "fishing none few low north"
+
+test "values come from the most similar donor whose values fit" {
+  var repairer = repairer_with([
+    "fishing one many high south",
+    "fishing several few high north",
+    "retail none few low north",  // This is the most similar, but it has no boats to lend.
+  ])
+
+  expect repairer.outcome(no_boats) == "boats=several from d1"
+}
+
+test "a donor lends up to the limit, and equal donors take turns" {
+  var repairer = repairer_with(["fishing one few low north", "fishing several few low north"])
+  for _ in 0..2 {
+    expect repairer.outcome(no_boats) == "boats=one from d0"
+    expect repairer.outcome(no_boats) == "boats=several from d1"
+  }
+
+  expect repairer.outcome(no_boats) == "no donor for boats"
+}
+
+test "a confirmed field is left alone, even if a more trusted one has to change" {
+  var repairer = repairer_with(["fishing one few low north", "tourism none many high south"])
+  expect repairer.outcome(no_boats, ["boats"]) == "sector=tourism from d1"
+  expect repairer.outcome(no_boats, ["boats", "sector"]) == "impossible"
+  expect repairer.outcome("fishing - few low north", ["boats"]) == "impossible"
+}
+
+test "where two sets of fields tie, the donor decides" {
+  survey = json.decode<Survey>(business_json.replace(`"trust": 9`, `"trust": 3`))
+  (donor, outcome) = each(
+    ("fishing one few low north", "boats=one from d0"),
+    ("retail none few low north", "sector=retail from d0"),
+  )
+
+  var repairer = repairer_with([donor], survey)
+  expect repairer.outcome(no_boats) == outcome
+}
+
+test "a search that runs out of steps proposes nothing" {
+  var repairer = repairer_with(["fishing one few low north"])
+  expect repairer.outcome(no_boats, steps: 5) == "too hard"
+}
+
+fn with_values_of(answers: Answers, donor: Answers, names: [Name]) -> Answers {
+  var mixed = copy answers
+  for name in names { mixed[name] = donor[name] }
+  mixed
+}
+
+test "findings agree with trying every best set with every donor" (seed: u64) {
+  var rng = random.new(seed)
+  survey = worlds.random_survey(edit rng)
+  clean = worlds.all_clean_answers(survey)
+  donor_count = if clean.is_empty() { 0 } else { rng.below(6) }
+  donors = List.filled_by(donor_count, _ => worlds.pick(edit rng, clean))
+  var repairer = Repairer(survey), loans = List.filled(donors.size, 0)
+  for at, donor in donors { repairer.add_donor("{at}", donor, 0) }
+
+  for _ in 0..12 {
+    answers = worlds.random_answers(edit rng, survey)
+    if clean.has(answers) { continue }
+    confirmed = survey.questions.keys().filter(_ => rng.below(5) == 0)
+    best = worlds.best_sets(survey, answers, confirmed)
+    expected_donor = List
+      .filled_by(donors.size, at => at)
+      .filter(at => loans[at] < survey.donor_limit)
+      .filter(at => best.any(names => clean.has(with_values_of(answers, donors[at], names))))
+      .min_by(at => (worlds.differences(survey, answers, donors[at]).size, loans[at], at))
+
+    var budget = Budget { steps_left: 1_000_000 }
+    finding = repairer.repair(answers, Set.of(confirmed), edit budget)
+    if expected_donor is some(at) {
+      :proposed(Correction { donor, changes }) = finding else panic("a donor was missed")
+      expect donor == "{at}" and best.has(changes.keys())
+      expect changes.all((name, answer) => donors[at][name] == answer)
+      expect clean.has(with_values_of(answers, donors[at], changes.keys()))
+      loans[at] += 1
+    } else if best.is_empty() {
+      expect finding is :impossible
+    } else {
+      expect finding is :no_donor(names) and best.has(names)
+    }
+  }
+}
