@@ -5,6 +5,7 @@ import server/http { Request, Response, SignedIn }
 import server/verbs { Verbs }
 import ./checking { Answers }
 import ./form_view { FormView, Status }
+import ./proposals
 import ./state { database, Form }
 import ./survey { Name, Survey }
 
@@ -24,8 +25,8 @@ fn list(_: SignedIn<Text>, request: Request, survey_id: Name, wanted: Wanted) ->
   database.read(request, state => {
     survey = error.found(state.surveys.get(survey_id))
     rows = state.forms.all().under(survey_id)
-    page = rows.page(wanted.from, wanted.limit, ((_, form_id), form) => {
-      view = form_view.of(survey.value, form_id, form)
+    page = rows.page(wanted.from, wanted.limit, (key, form) => {
+      view = form_view.of(state, survey.value, key, form)
       if wanted.status is none or wanted.status == view.status { some(view) } else { none }
     })
 
@@ -40,13 +41,21 @@ fn show(_: SignedIn<Text>, survey_id: Name, form_id: Name) -> FormView {
 fn view_of(survey_id: Name, form_id: Name) -> FormView {
   state = database.state()
   survey = error.found(state.surveys.get(survey_id))
-  form_view.of(survey.value, form_id, error.found(state.forms.get((survey_id, form_id))))
+  key = (survey_id, form_id)
+  form_view.of(state.value, survey.value, key, error.found(state.forms.get(key)))
 }
 
 data Submission is Json { answers: Answers }
 
 // The assistant chooses the form's id, so a form that's sent twice is only stored once.
-fn submit(caller: SignedIn<Text>, survey_id: Name, form_id: Name, sent: Submission) -> Response {
+// It's saved before the search begins, so it's kept however that ends.
+fn submit(
+  caller: SignedIn<Text>,
+  request: Request,
+  survey_id: Name,
+  form_id: Name,
+  sent: Submission,
+) -> Response {
   is_new = database.change(caller, (state, _) => {
     survey = error.found(state.surveys.get(survey_id))
     if state.forms.get((survey_id, form_id)) is some(form) {
@@ -59,6 +68,7 @@ fn submit(caller: SignedIn<Text>, survey_id: Name, form_id: Name, sent: Submissi
     true
   })
 
+  proposals.propose(request, caller, survey_id, form_id)
   http.json_of(if is_new { 201 } else { 200 }, view_of(survey_id, form_id))
 }
 

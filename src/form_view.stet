@@ -1,12 +1,21 @@
 // What the routes show of a form.
 import json { Json }
 import ./checking { Answers }
-import ./state { Form }
+import ./repair { Finding }
+import ./state { Form, FormKey, State }
 import ./survey { Name, Survey }
 
+// The last four are the search's findings.
 pub type Status =
   | clean
   | pending  // It needs repair, and hasn't been searched under the survey's current rules.
+  | proposed
+  | no_donor
+  | impossible
+  | too_hard
+
+// `answers` is the whole form as corrected.
+pub data CorrectionView { donor: Name, changes: Answers, answers: Answers }
 
 pub data FormView {
   id: Name,
@@ -14,16 +23,43 @@ pub data FormView {
   status: Status,
   invalid_fields: List<Name>,
   broken_rules: List<Name>,
+  fields_to_change: List<Name>?,
+  correction: CorrectionView?,
+  loans: Int?,  // for a clean form
 }
 
 pub FormView is Json
 
-pub fn of(survey: Survey, id: Name, form: Form) -> FormView {
+pub fn of(state: State, survey: Survey, key: FormKey, form: Form) -> FormView {
+  finding = state.findings.get(key)
+  status = status_of(survey, form, finding)
   FormView {
-    id,
+    id: key.1,
     answers: form.answers,
-    status: if checking.is_clean(survey, form.answers) { :clean } else { :pending },
+    status,
     invalid_fields: checking.invalid_fields(survey, form.answers),
     broken_rules: checking.broken_rules(survey, form.answers),
+    fields_to_change: finding?.fields_to_change(),
+    correction: correction_of(form, finding),
+    loans: if status is :clean { some(state.loans(key)) } else { none },
+  }
+}
+
+pub fn status_of(survey: Survey, form: Form, finding: Finding?) -> Status {
+  match finding {
+    none => if checking.is_clean(survey, form.answers) { :clean } else { :pending }
+    some(:proposed(_)) => :proposed
+    some(:no_donor(_)) => :no_donor
+    some(:impossible) => :impossible
+    some(:too_hard) => :too_hard
+  }
+}
+
+fn correction_of(form: Form, finding: Finding?) -> CorrectionView? {
+  some(:proposed(correction)) = finding else return none
+  CorrectionView {
+    donor: correction.donor,
+    changes: correction.changes,
+    answers: correction.applied_to(form.answers),
   }
 }

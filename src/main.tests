@@ -1,5 +1,6 @@
 // These tests run the real server on a simulated network, disk and clock.
 import json
+import tasks
 import server/scenarios { Reply, TestClient, anonymous, as_user, kill, start }
 import ./samples { answers_of, business, business_json }
 
@@ -156,5 +157,65 @@ test "forms are listed a page at a time, and by status" with scenarios {
     expect first.text_at("forms.0.id") == "a" and first.text_at("forms.1.id") == "c"
     last = ann.get("/surveys/2027/forms?status=clean&limit=2&from={first.text_at("next")}")
     expect last.text_at("forms.0.id") == "d" and last.json_at("next") == "null"
+  })
+}
+
+const one_boat = "fishing one many high south"
+const no_boats = "fishing none few low north"
+
+test "a faulty form gets a correction, and keeps its answers" with scenarios {
+  with_office((_, ann) => {
+    _ = submit(ann, "donor", one_boat)
+    reply = submit(ann, "a", no_boats)
+    expect reply.text_at("status") == "proposed" and reply.text_at("correction.donor") == "donor"
+    expect reply.json_at("correction.changes") == `{"boats":"one"}`
+    expect reply.json_at("correction.answers")
+      == json.encode(answers_of("fishing one few low north"))
+    expect reply.json_at("answers") == json.encode(answers_of(no_boats))
+
+    // Sending it again borrows nothing more.
+    expect submit(ann, "a", no_boats).body == reply.body
+    expect get_form(ann, "donor").int_at("loans") == 1
+  })
+}
+
+test "a form with no donor names the fields to change, and a corrected form never lends"
+    with scenarios {
+  with_office((_, ann) => {
+    _ = submit(ann, "donor", one_boat)
+    for id in ["a", "b"] {
+      expect submit(ann, id, no_boats).text_at("status") == "proposed"
+    }
+
+    reply = submit(ann, "c", no_boats)
+    expect reply.text_at("status") == "no_donor"
+      and reply.json_at("fields_to_change") == `["boats"]`
+  })
+}
+
+test "changing a survey withdraws its corrections, and no other survey's" with scenarios {
+  with_office((chief, ann) => {
+    _ = submit(ann, "donor", one_boat)
+    _ = submit(ann, "a", no_boats)
+    stricter = business_json.replace(`["one", "several"]}}`, `["several"]}}`)
+    expect chief.put("/surveys/2027", business_json).status() == 204
+    for survey in [business_json, stricter] { _ = chief.put("/surveys/202", survey) }
+    expect get_form(ann, "a").text_at("status") == "proposed"
+
+    expect chief.put("/surveys/2027", stricter).status() == 204
+    for id in ["a", "donor"] { expect get_form(ann, id).text_at("status") == "pending" }
+  })
+}
+
+// With `only: []` there are no faults, and just the order of the server's tasks changes.
+test "forms that arrive together don't overdraw a donor, and use the next one" with scenarios {
+  with_office((_, ann) => {
+    _ = submit(ann, "near", "fishing one few low north")
+    _ = submit(ann, "far", one_boat)
+    replies = simulate(only: [], () => tasks.map_index(5, i => submit(ann, "{i}", no_boats)))
+    expect replies.all(reply => reply.status() == 201)
+    expect replies.count(reply => reply.text_at("status") == "proposed") == 4
+    expect replies.count(reply => reply.text_at("status") == "no_donor") == 1
+    for id in ["near", "far"] { expect get_form(ann, id).int_at("loans") == 2 }
   })
 }

@@ -8,12 +8,26 @@ import ./survey { DonorLimit, Name, Survey }
 // `changes` has the new answer for each field that's changed, all from the form `donor`.
 pub data Correction { donor: Name, changes: Answers }
 
+pub fn Correction.applied_to(self, answers: Answers) -> Answers {
+  var corrected = copy answers
+  for name, answer in @changes { corrected[name] = answer }
+  corrected
+}
+
 // What the search found for a form that isn't clean.
 pub type Finding =
   | proposed(Correction)
   | no_donor(List<Name>)  // These fields would do, but no form that may lend has values that fit.
   | impossible            // Nothing passes every rule and leaves the confirmed fields alone.
   | too_hard              // The search ran out of steps.
+
+pub fn Finding.fields_to_change(self) -> List<Name>? {
+  match self {
+    :proposed(correction) => correction.changes.keys()
+    :no_donor(names) => names
+    :impossible | :too_hard => none
+  }
+}
 
 data Donor { id: Name, values: List<Size>, loans: Int }
 

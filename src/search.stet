@@ -73,7 +73,7 @@ fn Search.explore(
     term = @conflicts[clash.conflict].terms[exit.term]
     var narrowed = copy options
     narrowed[term.field].remove_all(term.values)
-    @explore(narrowed, live, edit budget)
+    @explore(narrowed, copy live, edit budget)
 
     // That covered every way for this field to leave, so in the other branches it stays.
     options[term.field].retain_all(term.values)

@@ -3,6 +3,7 @@
 import server/saved_state { Tx }
 import server/store
 import ./checking { Answers }
+import ./repair { Correction, Finding }
 import ./survey { Name, Survey }
 
 // Assistants have role 0.
@@ -16,16 +17,45 @@ pub type FormKey = (Name, Name)
 
 pub data Form { answers: Answers }
 
+pub data FindingIndexes { donor: store.Index<FormKey> }
+
+pub FindingIndexes is store.Indexes<FormKey, Finding> {
+  fn add_keys(edit self, key: FormKey, finding: Finding) {
+    if finding is :proposed(correction) { @donor.add((key.0, correction.donor)) }
+  }
+}
+
 // Everyone who can sign in works in the one office, and may read all of this.
 pub type State {
   // By the survey's id. A survey is large, so readers share it and don't copy it.
   pub surveys: store.Table<Name, Frozen<Survey>> = store.Table(),
   pub forms: store.Table<FormKey, Form> = store.Table(),
+  // Only for forms that aren't clean, and that have been searched under the current rules.
+  pub findings: store.Table<FormKey, Finding, store.InMemory, FindingIndexes> = store.Table(),
 }
 
 pub State is store.Tables
 
 pub const database = saved_state.Database<State>.new()
+
+// Returns how many corrections borrow from this form.
+pub fn State.loans(self, key: FormKey) -> Int { @findings.count_by(it => it.donor, key) }
+
+pub fn State.has_correction(self, key: FormKey) -> Bool { @findings.get(key) is some(:proposed(_)) }
+
+// The search only proposes. This decides, and shares no code with it.
+fn State.is_sound(self, key: FormKey, correction: Correction) -> Bool {
+  survey = @surveys.get(key.0) else return false
+  form = @forms.get(key) else return false
+  donor = @forms.get((key.0, correction.donor)) else return false
+  checking.is_clean(survey.value, correction.applied_to(form.answers))
+    and checking.is_clean(survey.value, donor.answers)
+    and correction.changes.all((name, answer) => donor.answers.get(name) == answer)
+}
+
+fn State.is_within_limit(self, donor: FormKey) -> Bool {
+  @surveys.get(donor.0) is some(survey) and @loans(donor) <= survey.donor_limit
+}
 
 pub State is saved_state.Stored {
   keeps_members = true
@@ -33,7 +63,7 @@ pub State is saved_state.Stored {
   // This runs after every change, whichever route made it. If a rule is broken, nothing is saved.
   fn rules(before: State, after: State, edit tx: Tx) {
     // A new table won't compile until it's listed here.
-    State { surveys, forms } = after
+    State { surveys, forms, findings } = after
 
     by_chief = surveys.all_changes(before.surveys, (_, _, _) => tx.role >= chief_role)
     tx.guard_rule("only the chief changes a survey", by_chief)
@@ -44,6 +74,25 @@ pub State is saved_state.Stored {
     })
 
     tx.guard_rule("the original answers are kept exactly", answers_are_kept)
+
+    are_sound = findings.all_changes(before.findings, (key, _, finding) => {
+      some(:proposed(correction)) = finding else return true
+      after.is_sound(key, correction)
+    })
+
+    tx.guard_rule("a correction passes every rule, with a clean form's answers", are_sound)
+
+    within_limit = findings.all_changes(before.findings, (key, _, finding) => {
+      some(:proposed(correction)) = finding else return true
+      after.is_within_limit((key.0, correction.donor))
+    })
+
+    tx.guard_rule("no form lends more often than the limit", within_limit)
+
+    // A new rule, trust or limit can spoil any finding, or allow a better one.
+    are_withdrawn =
+      surveys.all_changes(before.surveys, (survey_id, _, _) => findings.count_under(survey_id) == 0)
+    tx.guard_rule("a survey that changes has its findings withdrawn", are_withdrawn)
 
     // A request may break this rule. It has a message, so that gets 409 and not 500.
     within_quota = forms.all_changes(before.forms, ((survey_id, _), _, _) => {

@@ -41,3 +41,52 @@ test "a survey has at most 10,000 forms" {
     == "This survey already has 10,000 forms."
   expect refusal(before, 0, state => state.forms.put(("other", "b"), form)) is none
 }
+
+// Forms a, b and c have no boats. Of the others, only "clean" may lend.
+fn office() -> State {
+  var state = State {}
+  state.surveys.put("s", Frozen.of(business()))
+  for id in ["a", "b", "c"] {
+    state.forms.put(("s", id), form_of("fishing none few low north"))
+  }
+
+  state.forms.put(("s", "clean"), form_of("fishing one many high south"))
+  state.forms.put(("s", "faulty"), form_of("fishing one none high south"))
+  state.forms.put(("other", "stranger"), form_of("fishing one many high south"))
+  state
+}
+
+fn State.propose(edit self, id: Name, changes: Str, donor: Name) {
+  @findings.put(("s", id), :proposed(Correction { donor, changes: answers_of(changes) }))
+}
+
+test "a correction passes every rule, with a clean form's answers" {
+  expect refusal(office(), 0, state => state.propose("a", "- one", "clean")) is none
+  (id, changes, donor) = each(
+    ("a", "- - many", "clean"),   // It still has no boats.
+    ("a", "- several", "clean"),  // That isn't what the donor answered.
+    ("a", "- one", "faulty"),
+    ("a", "- one", "stranger"),
+    ("missing", "- one", "clean"),
+  )
+
+  expect refusal(office(), 0, state => state.propose(id, changes, donor))
+    == "a correction passes every rule, with a clean form's answers"
+}
+
+test "no form lends more often than the limit" {
+  var before = office()
+  before.propose("a", "- one", "clean")
+  expect refusal(before, 0, state => state.propose("b", "- one", "clean")) is none
+  before.propose("b", "- one", "clean")
+  expect refusal(before, 0, state => state.propose("c", "- one", "clean"))
+    == "no form lends more often than the limit"
+}
+
+test "a survey that changes has its findings withdrawn" {
+  var before = office()
+  before.propose("a", "- one", "clean")
+  stricter = Frozen.of(Survey { ..business(), donor_limit: 0 })
+  expect refusal(before, chief_role, state => state.surveys.put("s", stricter))
+    == "a survey that changes has its findings withdrawn"
+}

@@ -20,9 +20,13 @@ fn show(_: SignedIn<Text>, survey_id: Name) -> Survey {
 fn define(chief: Staff<Text>, request: Request, survey_id: Name, survey: Survey) -> Response {
   if survey.first_mistake() is some(mistake) { fail refusal(mistake) }
   database.write(request, chief, (state, _) => {
-    is_new = not state.surveys.has(survey_id)
-    state.surveys.put(survey_id, Frozen.of(survey))
-    http.empty(if is_new { 201 } else { 204 })
+    stored = state.surveys.get(survey_id)
+    if stored?.value != survey {
+      state.surveys.put(survey_id, Frozen.of(survey))
+      _ = state.findings.remove_range(:under(survey_id))
+    }
+
+    http.empty(if stored is none { 201 } else { 204 })
   })
 }
 
