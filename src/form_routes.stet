@@ -13,6 +13,7 @@ pub fn add_routes(edit router: http.Router<Text>) {
   router.read("GET /surveys/:survey_id/forms", list)
   router.read("GET /surveys/:survey_id/forms/:form_id", show)
   router.write("PUT /surveys/:survey_id/forms/:form_id", submit)
+  router.write("POST /surveys/:survey_id/forms/:form_id/confirmations", confirm)
 }
 
 type PageSize = Int where 1 <= it <= 200
@@ -45,10 +46,10 @@ fn view_of(survey_id: Name, form_id: Name) -> FormView {
   form_view.of(state.value, survey.value, key, error.found(state.forms.get(key)))
 }
 
-data Submission is Json { answers: Answers }
+data Submission is Json { answers: Answers, confirmed: Set<Name> = Set() }
 
-// The assistant chooses the form's id, so a form that's sent twice is only stored once.
-// It's saved before the search begins, so it's kept however that ends.
+// The assistant chooses the form's id, so a form that's sent twice is only stored once. It's saved
+// before the search begins, so it's kept however that ends.
 fn submit(
   caller: SignedIn<Text>,
   request: Request,
@@ -56,20 +57,44 @@ fn submit(
   form_id: Name,
   sent: Submission,
 ) -> Response {
+  key = (survey_id, form_id)
   is_new = database.change(caller, (state, _) => {
     survey = error.found(state.surveys.get(survey_id))
-    if state.forms.get((survey_id, form_id)) is some(form) {
-      if form.answers == sent.answers { return false }
+    stored = state.forms.get(key)
+    if stored is none {
+      check_questions(survey.value, sent.answers)
+      state.forms.insert(key, Form { answers: sent.answers })
+    } else if stored?.answers != sent.answers {
       fail error.conflict("that form was submitted with other answers", code: "already_submitted")
     }
 
-    check_questions(survey.value, sent.answers)
-    state.forms.insert((survey_id, form_id), Form { answers: sent.answers })
-    true
+    check_confirmable(survey.value, sent.answers, sent.confirmed)
+    state.confirm(key, sent.confirmed)
+    stored is none
   })
 
   proposals.propose(request, caller, survey_id, form_id)
   http.json_of(if is_new { 201 } else { 200 }, view_of(survey_id, form_id))
+}
+
+data Confirmation is Json { confirmed: Set<Name> }
+
+fn confirm(
+  caller: SignedIn<Text>,
+  request: Request,
+  survey_id: Name,
+  form_id: Name,
+  sent: Confirmation,
+) -> FormView {
+  key = (survey_id, form_id)
+  database.change(caller, (state, _) => {
+    survey = error.found(state.surveys.get(survey_id))
+    check_confirmable(survey.value, error.found(state.forms.get(key)).answers, sent.confirmed)
+    state.confirm(key, sent.confirmed)
+  })
+
+  proposals.propose(request, caller, survey_id, form_id)
+  view_of(survey_id, form_id)
 }
 
 // A misspelled question would count as a blank, and its real answer would be replaced.
@@ -80,6 +105,17 @@ fn check_questions(survey: Survey, answers: Answers) {
         error.bad_request("isn't one of the survey's questions"),
         "answers.{name}",
       )
+    }
+  }
+}
+
+// A confirmation is for good, so confirming a blank would leave the form beyond repair.
+fn check_confirmable(survey: Survey, answers: Answers, fields: Set<Name>) {
+  invalid = checking.invalid_fields(survey, answers)
+  for name in fields {
+    if not survey.questions.has(name) or invalid.has(name) {
+      reason = error.bad_request("has to be a question that's answered with one of its categories")
+      fail error.with_field(reason, "confirmed.{name}")
     }
   }
 }

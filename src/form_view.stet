@@ -20,6 +20,7 @@ pub data CorrectionView { donor: Name, changes: Answers, answers: Answers }
 pub data FormView {
   id: Name,
   answers: Answers,
+  confirmed: Set<Name>,
   status: Status,
   invalid_fields: List<Name>,
   broken_rules: List<Name>,
@@ -36,6 +37,7 @@ pub fn of(state: State, survey: Survey, key: FormKey, form: Form) -> FormView {
   FormView {
     id: key.1,
     answers: form.answers,
+    confirmed: form.confirmed,
     status,
     invalid_fields: checking.invalid_fields(survey, form.answers),
     broken_rules: checking.broken_rules(survey, form.answers),

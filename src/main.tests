@@ -219,3 +219,56 @@ test "forms that arrive together don't overdraw a donor, and use the next one" w
     for id in ["near", "far"] { expect get_form(ann, id).int_at("loans") == 2 }
   })
 }
+
+fn confirm(client: TestClient, id: Str, field: Str) -> Reply {
+  body = json.object().put("confirmed", [field][..]).finish()
+  client.post("/surveys/2027/forms/{id}/confirmations", body)
+}
+
+test "confirming a field moves the correction elsewhere, and gives the loan back" with scenarios {
+  with_office((_, ann) => {
+    _ = submit(ann, "fisher", one_boat)
+    _ = submit(ann, "shop", "retail none few low south")
+    expect submit(ann, "a", no_boats).text_at("correction.donor") == "fisher"
+
+    // This field isn't changed, so the correction stays though there's now a nearer donor.
+    _ = submit(ann, "twin", "fishing several few low north")
+    expect confirm(ann, "a", "staff").text_at("correction.donor") == "fisher"
+
+    expect confirm(ann, "a", "boats").json_at("correction.changes") == `{"sector":"retail"}`
+    expect get_form(ann, "fisher").int_at("loans") == 0
+
+    stuck = confirm(ann, "a", "sector")
+    expect stuck.text_at("status") == "impossible" and not stuck.contains("correction")
+    expect stuck.json_at("confirmed") == `["staff","boats","sector"]`
+    expect submit(ann, "a", no_boats).body == stuck.body
+  })
+}
+
+test "a form may arrive with confirmed fields, but a blank can't be confirmed" with scenarios {
+  with_office((_, ann) => {
+    body = `{"answers":{"sector":"fishing","boats":"none"},"confirmed":["boats"]}`
+    expect ann.put("/surveys/2027/forms/a", body.replace(`["boats"]`, `["staff"]`)).status() == 400
+    expect get_form(ann, "a").status() == 404
+    expect ann.put("/surveys/2027/forms/a", body).json_at("fields_to_change")
+      == `["sector","staff","payroll","island"]`
+    for field in ["staff", "boat"] { expect confirm(ann, "a", field).status() == 400 }
+    expect confirm(ann, "b", "boats").status() == 404
+  })
+}
+
+test "a confirmation or a new rule that races with a search wins" with scenarios {
+  with_office((chief, ann) => {
+    _ = submit(ann, "a", no_boats)
+    _ = submit(ann, "fisher", one_boat)
+    is_confirming = each(true, false)
+    replies = simulate(only: [], () => tasks.map_index(2, i => {
+      if i == 0 { return submit(ann, "a", no_boats) }
+      if is_confirming { return confirm(chief, "a", "boats") }
+      chief.put("/surveys/2027", business_json.replace(`["one", "several"]}}`, `["several"]}}`))
+    }))
+
+    expect replies.map(reply => reply.status()) == [200, if is_confirming { 200 } else { 204 }]
+    expect not get_form(ann, "a").contains("correction")
+  })
+}

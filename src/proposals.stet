@@ -37,7 +37,7 @@ fn search_form(state: State, survey_id: Name, form_id: Name) -> Batch? {
 
   var repairer = repairer_for(state, survey_id, survey.value)
   var budget = Budget { steps_left: steps_per_form }
-  finding = repairer.repair(form.answers, Set(), edit budget)
+  finding = repairer.repair(form.answers, form.confirmed, edit budget)
   Batch { survey_id, survey, forms: [Searched { form_id, form, finding }] }
 }
 

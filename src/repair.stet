@@ -14,6 +14,10 @@ pub fn Correction.applied_to(self, answers: Answers) -> Answers {
   corrected
 }
 
+pub fn Correction.alters_any(self, fields: Set<Name>) -> Bool {
+  @changes.any((name, _) => fields.has(name))
+}
+
 // What the search found for a form that isn't clean.
 pub type Finding =
   | proposed(Correction)

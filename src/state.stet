@@ -15,7 +15,8 @@ const max_forms_per_survey = 10_000
 // The survey's id, and then the form's.
 pub type FormKey = (Name, Name)
 
-pub data Form { answers: Answers }
+// `confirmed` is the fields whose answers the respondent has confirmed.
+pub data Form { answers: Answers, confirmed: Set<Name> = Set() }
 
 pub data FindingIndexes { donor: store.Index<FormKey> }
 
@@ -43,6 +44,18 @@ pub fn State.loans(self, key: FormKey) -> Int { @findings.count_by(it => it.dono
 
 pub fn State.has_correction(self, key: FormKey) -> Bool { @findings.get(key) is some(:proposed(_)) }
 
+// Marks fields as confirmed with the respondent. A correction that leaves them alone is still the
+// smallest, so it stays. Any other finding is withdrawn.
+pub fn State.confirm(edit self, key: FormKey, fields: Set<Name>) {
+  var form = @forms.get(key) else panic("only a stored form is confirmed")
+  if form.confirmed.has_all(fields) { return }
+  form.confirmed.add_all(fields)
+  still_stands =
+    @findings.get(key) is some(:proposed(correction)) and not correction.alters_any(form.confirmed)
+  if not still_stands { @findings.remove(key) }
+  @forms.put(key, form)
+}
+
 // The search only proposes. This decides, and shares no code with it.
 fn State.is_sound(self, key: FormKey, correction: Correction) -> Bool {
   survey = @surveys.get(key.0) else return false
@@ -51,6 +64,11 @@ fn State.is_sound(self, key: FormKey, correction: Correction) -> Bool {
   checking.is_clean(survey.value, correction.applied_to(form.answers))
     and checking.is_clean(survey.value, donor.answers)
     and correction.changes.all((name, answer) => donor.answers.get(name) == answer)
+}
+
+fn State.alters_confirmed(self, key: FormKey) -> Bool {
+  some(:proposed(correction)) = @findings.get(key) else return false
+  @forms.get(key) is some(form) and correction.alters_any(form.confirmed)
 }
 
 fn State.is_within_limit(self, donor: FormKey) -> Bool {
@@ -74,6 +92,20 @@ pub State is saved_state.Stored {
     })
 
     tx.guard_rule("the original answers are kept exactly", answers_are_kept)
+
+    confirmations_are_kept = forms.all_changes(before.forms, (_, old_form, new_form) => {
+      earlier = old_form else return true
+      new_form is some(form) and form.confirmed.has_all(earlier.confirmed)
+    })
+
+    tx.guard_rule("a confirmed field stays confirmed", confirmations_are_kept)
+
+    // A new correction could break this, and so could a new confirmation.
+    spares_confirmed = findings.all_changes(
+      before.findings,
+      (key, _, _) => not after.alters_confirmed(key),
+    ) and forms.all_changes(before.forms, (key, _, _) => not after.alters_confirmed(key))
+    tx.guard_rule("a correction never alters a confirmed field", spares_confirmed)
 
     are_sound = findings.all_changes(before.findings, (key, _, finding) => {
       some(:proposed(correction)) = finding else return true

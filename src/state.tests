@@ -90,3 +90,26 @@ test "a survey that changes has its findings withdrawn" {
   expect refusal(before, chief_role, state => state.surveys.put("s", stricter))
     == "a survey that changes has its findings withdrawn"
 }
+
+fn confirmed_form(name: Name) -> Form {
+  Form { answers: answers_of("fishing none few low north"), confirmed: Set.of([name]) }
+}
+
+test "a confirmed field stays confirmed" {
+  var before = office()
+  before.forms.put(("s", "a"), confirmed_form("boats"))
+  expect refusal(before, 0, state => state.confirm(("s", "a"), Set.of([Name("staff")]))) is none
+  expect refusal(before, chief_role, state => state.forms.put(("s", "a"), confirmed_form("staff")))
+    == "a confirmed field stays confirmed"
+}
+
+test "a correction never alters a confirmed field, whichever comes first" {
+  rule = "a correction never alters a confirmed field"
+  var confirmed = office(), proposed = office()
+  confirmed.forms.put(("s", "a"), confirmed_form("boats"))
+  expect refusal(confirmed, 0, state => state.propose("a", "- one", "clean")) == rule
+
+  proposed.propose("a", "- one", "clean")
+  expect refusal(proposed, 0, state => state.forms.put(("s", "a"), confirmed_form("boats"))) == rule
+  expect refusal(proposed, 0, state => state.forms.put(("s", "a"), confirmed_form("staff"))) is none
+}
