@@ -73,7 +73,7 @@ fn submit(
     stored is none
   })
 
-  proposals.propose(request, caller, survey_id, form_id)
+  _ = proposals.propose(request, caller, survey_id, :one(form_id))
   http.json_of(if is_new { 201 } else { 200 }, view_of(survey_id, form_id))
 }
 
@@ -93,7 +93,7 @@ fn confirm(
     state.confirm(key, sent.confirmed)
   })
 
-  proposals.propose(request, caller, survey_id, form_id)
+  _ = proposals.propose(request, caller, survey_id, :one(form_id))
   view_of(survey_id, form_id)
 }
 

@@ -10,6 +10,7 @@ import server/http
 import server/members
 import server/saved_state
 import ./accounts
+import ./correction_routes
 import ./form_routes
 import ./state { chief_role, database }
 import ./survey_routes
@@ -18,6 +19,7 @@ fn add_routes(edit router: http.Router<Text>) {
   accounts.add_routes(edit router)
   survey_routes.add_routes(edit router)
   form_routes.add_routes(edit router)
+  correction_routes.add_routes(edit router)
   router.health("/healthz", () => true)
 }
 

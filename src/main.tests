@@ -272,3 +272,43 @@ test "a confirmation or a new rule that races with a search wins" with scenarios
     expect not get_form(ann, "a").contains("correction")
   })
 }
+
+test "forms that had no donor are searched again, a page at a time" with scenarios {
+  with_office((_, ann) => {
+    for id in ["a", "b", "c"] {
+      expect submit(ann, id, no_boats).text_at("status") == "no_donor"
+    }
+
+    _ = submit(ann, "donor", one_boat)
+    expect ann.post("/surveys/2027/corrections?limit=1", "").body
+      == `{"searched":1,"proposed":1,"next":"a"}`
+    expect ann.post("/surveys/2027/corrections?limit=2&after=a", "").body
+      == `{"searched":2,"proposed":1,"next":null}`
+    expect ann.post("/surveys/2027/corrections", "").body
+      == `{"searched":1,"proposed":0,"next":null}`
+    expect get_form(ann, "donor").int_at("loans") == 2
+  })
+}
+
+test "a lower limit applies to the loans that were already made" with scenarios {
+  with_office((chief, ann) => {
+    _ = submit(ann, "donor", one_boat)
+    for id in ["a", "b"] { _ = submit(ann, id, no_boats) }
+    _ = chief.put("/surveys/2027", business_json.replace(`"donor_limit": 2`, `"donor_limit": 1`))
+    expect get_form(ann, "donor").int_at("loans") == 0
+    expect ann.post("/surveys/2027/corrections", "").int_at("proposed") == 1
+    expect get_form(ann, "donor").int_at("loans") == 1
+  })
+}
+
+test "the chief can start again, so that early forms get better donors" with scenarios {
+  with_office((chief, ann) => {
+    _ = submit(ann, "far", one_boat)
+    _ = submit(ann, "a", no_boats)
+    _ = submit(ann, "near", "fishing several few low north")
+    expect ann.delete("/surveys/2027/corrections").status() == 403
+    expect chief.delete("/surveys/2027/corrections").status() == 204
+    _ = ann.post("/surveys/2027/corrections", "")
+    expect get_form(ann, "a").text_at("correction.donor") == "near"
+  })
+}

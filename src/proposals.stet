@@ -10,35 +10,84 @@ import ./state { database, Form, State }
 import ./survey { Name, Survey }
 import ./checking
 
-// This is a second or two of work.
+// These are each a few seconds of work at most. A batch ends with the form that passes its limit.
 const steps_per_form = 100_000_000
+const steps_per_batch = 200_000_000
 
-data Searched { form_id: Name, form: Form, finding: Finding }
-data Batch { survey_id: Name, survey: Frozen<Survey>, forms: List<Searched> }
+// Which of a survey's forms to search. Those that are clean or have a correction are skipped.
+pub type Selection = one(Name) | page(after: Name?, limit: Int)
+
+pub data Searched { form_id: Name, form: Form, finding: Finding }
+
+// `has_more` is true if the selection has later forms that need a search.
+pub data Batch { survey_id: Name, survey: Frozen<Survey>, forms: List<Searched>, has_more: Bool }
 
 // What a search rested on has changed since.
 data Stale {}
 
-// Searches for a form's correction, unless it's clean or already has one.
-pub fn propose(request: Request, caller: SignedIn<Text>, survey_id: Name, form_id: Name) {
+// Returns what was found and saved.
+pub fn propose(
+  request: Request,
+  caller: SignedIn<Text>,
+  survey_id: Name,
+  selection: Selection,
+) -> Batch {
   loop {
-    batch = database.read(request, state => search_form(state, survey_id, form_id)) else return
+    batch = database.read(request, state => search_forms(state, survey_id, selection))
+    if batch.forms.is_empty() { return batch }
     database.change(caller, (state, _) => save(edit state, batch)) catch Stale(_) { continue }
-    return
+    return batch
   }
 }
 
-fn search_form(state: State, survey_id: Name, form_id: Name) -> Batch? {
+fn search_forms(
+  state: State,
+  survey_id: Name,
+  selection: Selection,
+  max_steps: Int = steps_per_batch,
+) -> Batch {
   survey = error.found(state.surveys.get(survey_id))
-  form = error.found(state.forms.get((survey_id, form_id)))
-  if state.has_correction((survey_id, form_id)) or checking.is_clean(survey.value, form.answers) {
-    return none
-  }
+  waiting = waiting_forms(state, survey_id, survey.value, selection)
+  var forms = List<Searched>(), steps = 0
+  if waiting.is_empty() { return Batch { survey_id, survey, forms, has_more: false } }
 
   var repairer = repairer_for(state, survey_id, survey.value)
-  var budget = Budget { steps_left: steps_per_form }
-  finding = repairer.repair(form.answers, form.confirmed, edit budget)
-  Batch { survey_id, survey, forms: [Searched { form_id, form, finding }] }
+  for (form_id, form) in waiting {
+    if steps >= max_steps or selection is :page(_, limit) and forms.size == limit { break }
+    var budget = Budget { steps_left: steps_per_form }
+    finding = repairer.repair(form.answers, form.confirmed, edit budget)
+    forms.push(Searched { form_id, form, finding })
+    steps += steps_per_form - budget.steps_left
+  }
+
+  has_more = forms.size < waiting.size
+  Batch { survey_id, survey, forms, has_more }
+}
+
+// Returns the selected forms that need a search. A page has one extra, if there is one.
+fn waiting_forms(
+  state: State,
+  survey_id: Name,
+  survey: Survey,
+  selection: Selection,
+) -> List<(Name, Form)> {
+  (rows, wanted) = match selection {
+    :one(id) => (state.forms.all().from((survey_id, id)).through((survey_id, id)), 1)
+    :page(after, limit) =>
+      (state.forms.all().under(survey_id).after(after.map(id => (survey_id, id))), limit + 1)
+  }
+
+  var waiting = List<(Name, Form)>()
+  for row in rows {
+    if state.has_correction(row.key()) or checking.is_clean(survey, row.value().answers) {
+      continue
+    }
+
+    waiting.push((row.key().1, row.value()))
+    if waiting.size == wanted { break }
+  }
+
+  waiting
 }
 
 fn repairer_for(state: State, survey_id: Name, survey: Survey) -> Repairer {
