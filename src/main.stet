@@ -12,6 +12,7 @@ import server/saved_state
 import ./accounts
 import ./correction_routes
 import ./form_routes
+import ./report
 import ./state { chief_role, database }
 import ./survey_routes
 
@@ -20,6 +21,7 @@ fn add_routes(edit router: http.Router<Text>) {
   survey_routes.add_routes(edit router)
   form_routes.add_routes(edit router)
   correction_routes.add_routes(edit router)
+  report.add_routes(edit router)
   router.health("/healthz", () => true)
 }
 

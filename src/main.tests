@@ -312,3 +312,41 @@ test "the chief can start again, so that early forms get better donors" with sce
     expect get_form(ann, "a").text_at("correction.donor") == "near"
   })
 }
+
+test "the report counts how often each question needed repair" with scenarios {
+  with_office((chief, ann) => {
+    _ = chief.put("/surveys/2028", business_json)
+    _ = ann.put("/surveys/2028/forms/blank", `{"answers":{}}`)
+    _ = submit(ann, "donor", "fishing one none none south")
+    _ = submit(ann, "a", no_boats)
+    _ = submit(ann, "b", "fishing none none high north")
+    _ = submit(ann, "c", no_boats)  // The donor has lent twice.
+    _ = submit(ann, "d", no_boats)
+    for field in ["sector", "boats"] { _ = confirm(ann, "d", field) }
+
+    counts = ann.get("/surveys/2027/report")
+    expect counts.int_at("forms") == 5
+    expect counts.json_at("statuses")
+      == `{"clean":1,"pending":0,"proposed":2,"no_donor":1,"impossible":1,"too_hard":0}`
+    expect counts.json_at("questions.boats") == `{"needed_repair":3,"proposed":2}`
+    expect counts.json_at("questions.payroll") == `{"needed_repair":1,"proposed":1}`
+    expect counts.json_at("questions.sector") == `{"needed_repair":0,"proposed":0}`
+  })
+}
+
+test "when a question is replaced, forms keep the old answer and are blank on the new one"
+    with scenarios {
+  with_office((chief, ann) => {
+    _ = submit(ann, "old", one_boat)
+    _ = chief.put("/surveys/2027", business_json.replace("island", "atoll"))
+    expect ann.get("/surveys/2027/report").int_at("statuses.pending") == 1
+    answers = json.encode(answers_of(one_boat)).replace("island", "atoll")
+    _ = ann.put("/surveys/2027/forms/new", "\{\"answers\":{answers}}")
+    _ = ann.post("/surveys/2027/corrections", "")
+
+    form = get_form(ann, "old")
+    expect form.json_at("answers") == json.encode(answers_of(one_boat))
+    expect form.json_at("correction.changes") == `{"atoll":"south"}`
+    expect ann.get("/surveys/2027/report").int_at("questions.atoll.needed_repair") == 1
+  })
+}
