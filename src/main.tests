@@ -49,6 +49,8 @@ test "the chief stores a survey, and it survives a crash" with scenarios {
   })
 }
 
+const contradiction = `"rules": {"everyone fishes from the shore": {"then": {"sector": ["fishing"], "boats": ["none"]}},`
+
 test "a survey with a mistake is refused, and the reply says where it is" with scenarios {
   (right, wrong, field) = each(
     (`{"sector": ["fishing"]}`, `{"sectr": ["fishing"]}`, "rules.fishers have boats.when.sectr"),
@@ -57,6 +59,7 @@ test "a survey with a mistake is refused, and the reply says where it is" with s
     (`["north", "south"]`, `[]`, "questions.island.categories"),
     (`"trust": 8`, `"trust": 0`, "questions.island.trust"),
     (`"island": `, `"boats": `, "questions.boats"),
+    (`"rules": {`, contradiction, "rules"),
     (`"donor_limit": 2`, `"donor_limit": -1`, "donor_limit"),
   )
 

@@ -4,15 +4,14 @@
 // only if what they rest on is still true, and otherwise it's done again.
 import error
 import server/http { Request, SignedIn }
-import ./repair { Finding, Repairer }
+import ./repair { Finding, Repairer, steps_per_form }
 import ./search { Budget }
 import ./state { database, Form, State }
 import ./survey { Name, Survey }
 import ./checking
 
-// These are each a few seconds of work at most. A batch ends with the form that passes its limit.
-const steps_per_form = 100_000_000
-const steps_per_batch = 200_000_000
+// A batch ends with the form that takes it past this.
+const steps_per_batch = 2 * steps_per_form
 
 // Which of a survey's forms to search. Those that are clean or have a correction are skipped.
 pub type Selection = one(Name) | page(after: Name?, limit: Int)

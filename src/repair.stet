@@ -5,6 +5,15 @@ import ./model { Model }
 import ./search { Budget, OutOfSteps }
 import ./survey { DonorLimit, Name, Survey }
 
+// This is a second or two of work.
+pub const steps_per_form = 100_000_000
+
+// Returns true if the search shows that no form at all could pass these rules.
+pub fn is_contradictory(survey: Survey) -> Bool {
+  var repairer = Repairer(survey), budget = Budget { steps_left: steps_per_form }
+  repairer.repair(Map(), Set(), edit budget) is :impossible
+}
+
 // `changes` has the new answer for each field that's changed, all from the form `donor`.
 pub data Correction { donor: Name, changes: Answers }
 

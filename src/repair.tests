@@ -109,3 +109,9 @@ test "findings agree with trying every best set with every donor" (seed: u64) {
     }
   }
 }
+
+test "rules are contradictory just when no combination of answers passes them" (seed: u64) {
+  var rng = random.new(seed)
+  survey = worlds.random_survey(edit rng)
+  expect is_contradictory(survey) == worlds.all_clean_answers(survey).is_empty()
+}

@@ -2,6 +2,7 @@
 import error
 import server/http { Request, Response, SignedIn, Staff }
 import server/verbs { Verbs }
+import ./repair
 import ./state { database }
 import ./survey { Mistake, Name, Survey }
 
@@ -19,6 +20,10 @@ fn show(_: SignedIn<Text>, survey_id: Name) -> Survey {
 
 fn define(chief: Staff<Text>, request: Request, survey_id: Name, survey: Survey) -> Response {
   if survey.first_mistake() is some(mistake) { fail refusal(mistake) }
+  if request.compute(() => repair.is_contradictory(survey)) {
+    fail error.with_field(error.bad_request("contradict each other, so no form can pass"), "rules")
+  }
+
   database.write(request, chief, (state, _) => {
     stored = state.surveys.get(survey_id)
     if stored?.value != survey {
