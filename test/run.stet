@@ -1,25 +1,75 @@
-// A check of the built server, for what a simulation can't show: real sockets and files.
+// Runs the built server at its largest sizes, with real sockets and files: 200 questions, 1,000
+// rules and 10,000 forms.
 //
 // It's run in an empty folder, with the program's path in PROGRAM, a free port in PORT, and its
 // address in URL.
 import exec
 import json { Json }
 import settings
+import tasks
 import unix
 import web
 
+const question_count = 200
+const form_count = 10_000
+const faulty_count = 600
+const assistant_count = 3
+
 data Login is Json { name: Text, password: Text }
 data Session is Json { token: Text }
+data Question { categories: List<Text>, trust: Int }
+data Rule { when: Map<Text, List<Text>>, then: Map<Text, List<Text>> }
+data Survey is Json { questions: Map<Text, Question>, rules: Map<Text, Rule>, donor_limit: Int }
+data Submission is Json { answers: Map<Text, Text> }
+data Form is Json { status: Text, fields_to_change: List<Text> = [] }
+data Progress is Json { proposed: Int, next: Text? }
+data Repairs { proposed: Int }
+data Report is Json { statuses: Map<Text, Int>, questions: Map<Text, Repairs> }
 
-const survey =
-  `{"questions":{"boats":{"categories":["none"],"trust":1}},"rules":{},"donor_limit":1}`
+// The questions are in a ring. After the category c, the next answer mustn't be c + 1, of 5.
+fn largest_survey() -> Survey {
+  var survey = Survey { questions: Map(), rules: Map(), donor_limit: 1 }
+  for q in 0..question_count {
+    categories = List.filled_by(if q == 0 { 1_000 } else { 5 }, c => "c{c}")
+    survey.questions["q{q}"] = Question { categories, trust: if is_doubtful(q) { 1 } else { 9 } }
+    for c in 0..5 {
+      allowed = List.filled_by(4, step => "c{(c + 2 + step) % 5}")
+      survey.rules["r{q}-{c}"] = Rule {
+        when: Map.of_pairs([("q{q}", ["c{c}"])]),
+        then: Map.of_pairs([("q{(q + 1) % question_count}", allowed)]),
+      }
+    }
+  }
+
+  survey
+}
+
+fn is_doubtful(question: Int) -> Bool { question % 20 == 10 }
+
+// A clean form gives one answer throughout. A faulty one breaks a rule at each doubtful question.
+fn form(number: Int) -> Text {
+  var answers = Map<Text, Text>()
+  for q in 0..question_count {
+    slip = if number >= form_count - faulty_count and is_doubtful(q) { 1 } else { 0 }
+    answers["q{q}"] = "c{(number + slip) % 5}"
+  }
+
+  json.encode(Submission { answers })
+}
+
+fn put(api: web.Client, path: Url, body: Str) -> web.Response {
+  api.request(path, web.Request { method: "PUT", body: :json(body) })
+}
+
+fn submit(api: web.Client, number: Int) -> Form {
+  json.decode<Form>(put(api, "/surveys/big/forms/{number}", form(number)).body)
+}
 
 // Starts the server, and waits until it says that it's ready.
 fn start() -> exec.Child {
   program = settings.program("PROGRAM") else panic("PROGRAM isn't set")
   options = exec.Start {
     output: :pipe,
-    error: :inherit,
     env: [
       exec.Variable { name: "CHIEF_NAME", value: "chief" },
       exec.Variable { name: "CHIEF_PASSWORD", value: "a long password" },
@@ -34,16 +84,42 @@ fn start() -> exec.Child {
 
 fn main() {
   url = settings.url("URL") else panic("URL isn't set")
-  var api = web.Client { site: web.site(url) }, server = start()
+  var api = web.Client { site: web.site(url), timeout: 5m }, server = start()
   login = Login { name: "chief", password: "a long password" }
   token = api.post_json<Session>("/login", json.encode(login)).token
   api.auth = web.bearer_from_secret(copy token, url)
-  _ = api.request("/surveys/2027", web.Request { method: "PUT", body: :json(survey) })
 
-  // The survey is really on the disk.
+  // The rules come after most of the forms, so that there's a backlog to search.
+  _ = put(api, "/surveys/big", json.encode(Survey { ..largest_survey(), rules: Map() }))
+  backlog = form_count - assistant_count
+  _ = tasks.map_index(16, first => {
+    for number in first..backlog by 16 { _ = submit(api, number) }
+  })
+
+  _ = put(api, "/surveys/big", json.encode(largest_survey()))
+
+  // These searches are long, and run at the same time.
+  for found in tasks.map_index(assistant_count, i => submit(api, backlog + i)) {
+    if found.status != "proposed" or found.fields_to_change.size != 10 {
+      panic("a form wasn't repaired")
+    }
+  }
+
+  var after = ""
+  loop {
+    progress = api.post_json<Progress>("/surveys/big/corrections?after={after}", `{}`)
+    after = progress.next else break
+  }
+
+  // It's all really on the disk.
   _ = exec.stop(server, :kill, 0s)
   server = start()
-  if api.get_json<json.RawJson>("/surveys/2027").text() != survey { panic("the survey is lost") }
+  report = api.get_json<Report>("/surveys/big/report")
+  if report.statuses["clean"] != form_count - faulty_count { panic("a clean form is lost") }
+  for q in 0..question_count {
+    expected = if is_doubtful(q) { faulty_count } else { 0 }
+    if report.questions["q{q}"].proposed != expected { panic("the report is wrong about q{q}") }
+  }
 
   // On Windows, :term is a kill.
   stopped = exec.stop(server, :term, 10s)
