@@ -27,8 +27,12 @@ fn list(_: SignedIn<Text>, request: Request, survey_id: Name, wanted: Wanted) ->
     survey = error.found(state.surveys.get(survey_id))
     rows = state.forms.all().under(survey_id)
     page = rows.page(wanted.from, wanted.limit, (key, form) => {
-      view = form_view.of(state, survey.value, key, form)
-      if wanted.status is none or wanted.status == view.status { some(view) } else { none }
+      if wanted.status is some(status)
+          and status != form_view.status_of(survey.value, form, state.findings.get(key)) {
+        return none
+      }
+
+      form_view.of(state, survey.value, key, form)
     })
 
     FormPage { forms: page.items, next: page.next }

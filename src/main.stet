@@ -19,9 +19,14 @@ import ./survey_routes
 fn add_routes(edit router: http.Router<Text>) {
   accounts.add_routes(edit router)
   survey_routes.add_routes(edit router)
-  form_routes.add_routes(edit router)
-  correction_routes.add_routes(edit router)
-  report.add_routes(edit router)
+
+  // These may check every form of a survey, which takes seconds at the largest sizes.
+  router.with(http.Options { time_limit: 2m }, group => {
+    form_routes.add_routes(edit group)
+    correction_routes.add_routes(edit group)
+    report.add_routes(edit group)
+  })
+
   router.health("/healthz", () => true)
 }
 

@@ -69,7 +69,14 @@ fn Search.explore(
     return
   }
 
-  for exit in clash.exits.sorted_by(each => each.cost) {
+  // A field that's in many clashes is probably the wrong one, and a good first find prunes the
+  // rest.
+  var clash_counts = List.filled(options.size, 0)
+  for each in clashes {
+    for exit in each.exits { clash_counts[exit.field] += 1 }
+  }
+
+  for exit in clash.exits.sorted_by(each => each.cost / clash_counts[each.field]) {
     term = @conflicts[clash.conflict].terms[exit.term]
     var narrowed = copy options
     narrowed[term.field].remove_all(term.values)

@@ -2,7 +2,7 @@ import json
 import random
 import ./checking { Answers }
 import ./samples { answers_of, business, business_json }
-import ./survey { Name, Survey }
+import ./survey { Categories, Name, Question, Rule, Survey }
 import ./worlds
 
 fn fields_to_change(survey: Survey, answers: Answers, steps: Int = 1_000_000) -> List<Name>? {
@@ -55,4 +55,21 @@ test "the search finds a set that's as good as the best of all combinations" (se
       none => expect best.is_empty()
     }
   }
+}
+
+test "one field that breaks many rules is found quickly, among many that are less trusted" {
+  answers: Answers = Map.of(List.filled_by(41, at => at), at => (Name("q{at}"), "yes"))
+  yes: Categories = Set.of([Name("yes")])
+  no: Categories = Set.of([Name("no")])
+  var survey = business()
+  survey.questions = Map.of(answers.keys(), name => {
+    (name, Question { categories: yes.union(no), trust: if name == "q40" { 9 } else { 1 } })
+  })
+
+  survey.rules = Map.of(List.filled_by(20, at => at), at => {
+    when = Map.of_pairs([(Name("q{at}"), yes), (Name("q{at + 20}"), yes)])
+    (Name("r{at}"), Rule { when, then: Map.of_pairs([(Name("q40"), no)]) })
+  })
+
+  expect fields_to_change(survey, answers, steps: 1_000) == ["q40"]
 }
