@@ -7,8 +7,26 @@ pub type Answer = Text where it.size <= 200
 // By the question's name. A question that was left blank may be missing.
 pub type Answers = Map<Name, Answer>
 
+// What it means to pass, for the claims.
+pub spec fn passes(survey: Survey, answers: Answers) -> Bool {
+  (every name, question in survey.questions {
+    answers.get(name) is some(answer) and question.categories.has(answer)
+  })
+    and every _, rule in survey.rules {
+      if all_hold(rule.when, answers) { all_hold(rule.then, answers) }
+    }
+}
+
+spec fn all_hold(conditions: Conditions, answers: Answers) -> Bool {
+  every name, categories in conditions {
+    answers.get(name) is some(answer) and categories.has(answer)
+  }
+}
+
 // Returns true if every question is answered with one of its categories, and no rule is broken.
 pub fn is_clean(survey: Survey, answers: Answers) -> Bool {
+  claim result == passes(survey, answers)
+
   survey.questions.all((name, question) => is_one_of(answers, name, question.categories))
     and survey.rules.all((_, rule) => not breaks(answers, rule))
 }
@@ -34,4 +52,9 @@ fn meets(answers: Answers, conditions: Conditions) -> Bool {
 
 fn is_one_of(answers: Answers, name: Name, categories: Set<Name>) -> Bool {
   answers.get(name) is some(answer) and categories.has(answer)
+}
+
+pub proof fn only_answers_matter(survey: Survey, a: Answers, b: Answers) {
+  require every name: Name { a.get(name) == b.get(name) }
+  claim passes(survey, a) == passes(survey, b)
 }

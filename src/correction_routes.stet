@@ -38,7 +38,7 @@ fn propose_missing(
 fn withdraw_all(chief: Staff<Text>, request: Request, survey_id: Name) -> Response {
   database.write(request, chief, (state, _) => {
     if not state.surveys.has(survey_id) { fail error.not_found() }
-    _ = state.findings.remove_range(:under(survey_id))
+    state.withdraw_findings(survey_id)
     http.empty(204)
   })
 }

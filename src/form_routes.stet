@@ -6,7 +6,7 @@ import server/verbs { Verbs }
 import ./checking { Answers }
 import ./form_view { FormView, Status }
 import ./proposals
-import ./state { database, Form }
+import ./state { database }
 import ./survey { Name, Survey }
 
 pub fn add_routes(edit router: http.Router<Text>) {
@@ -67,7 +67,7 @@ fn submit(
     stored = state.forms.get(key)
     if stored is none {
       check_questions(survey.value, sent.answers)
-      state.forms.insert(key, Form { answers: sent.answers })
+      state.add_form(key, sent.answers)
     } else if stored?.answers != sent.answers {
       fail error.conflict("that form was submitted with other answers", code: "already_submitted")
     }

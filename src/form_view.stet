@@ -58,6 +58,10 @@ pub fn status_of(survey: Survey, form: Form, finding: Finding?) -> Status {
 }
 
 fn correction_of(form: Form, finding: Finding?) -> CorrectionView? {
+  claim if finding is some(:proposed(stored)) {
+    result is some(view) and stored.gives(form.answers, view.answers)
+  }
+
   some(:proposed(correction)) = finding else return none
   CorrectionView {
     donor: correction.donor,

@@ -105,11 +105,6 @@ fn save(edit state: State, batch: Batch) {
   for Searched { form_id, form, finding } in batch.forms {
     key = (batch.survey_id, form_id)
     if state.forms.get(key) != form or state.has_correction(key) { fail Stale {} }
-    if finding is :proposed(correction)
-        and state.loans((batch.survey_id, correction.donor)) >= batch.survey.donor_limit {
-      fail Stale {}
-    }
-
-    state.findings.put(key, finding)
+    if not state.record(key, finding) { fail Stale {} }
   }
 }

@@ -1,11 +1,11 @@
 import ./samples { answers_of, business }
 
 fn office() -> State {
-  var state = State {}
-  state.surveys.put("s", Frozen.of(business()))
-  state.forms.put(("s", "donor"), Form { answers: answers_of("fishing one many high south") })
+  var state = State()
+  state.put_survey("s", Frozen.of(business()))
+  state.add_form(("s", "donor"), answers_of("fishing one many high south"))
   for id in ["a", "ab", "b"] {
-    state.forms.put(("s", id), Form { answers: answers_of("fishing none few low north") })
+    state.add_form(("s", id), answers_of("fishing none few low north"))
   }
 
   state
@@ -27,7 +27,7 @@ test "a batch isn't saved once its survey, its form or its donor's loans have ch
   var state = office()
   batch = search_forms(state, "s", :one("a"))
   match each(0..4) {
-    0 => state.surveys.put("s", Frozen.of(Survey { ..business(), donor_limit: 3 }))
+    0 => state.put_survey("s", Frozen.of(Survey { ..business(), donor_limit: 3 }))
     1 => state.confirm(("s", "a"), Set.of([Name("boats")]))
     2 => save(edit state, search_forms(state, "s", :page("a", 500)))
     else => save(edit state, batch)

@@ -17,7 +17,16 @@ pub fn is_contradictory(survey: Survey) -> Bool {
 // `changes` has the new answer for each field that's changed, all from the form `donor`.
 pub data Correction { donor: Name, changes: Answers }
 
+// Whether `corrected` has the changes, and the original answer everywhere else.
+pub spec fn Correction.gives(self, original: Answers, corrected: Answers) -> Bool {
+  every name: Name {
+    corrected.get(name) == if @changes.has(name) { @changes.get(name) } else { original.get(name) }
+  }
+}
+
 pub fn Correction.applied_to(self, answers: Answers) -> Answers {
+  claim @gives(answers, result)
+
   var corrected = copy answers
   for name, answer in @changes { corrected[name] = answer }
   corrected

@@ -46,6 +46,7 @@ type Search {
 }
 
 // Searches all the ways to choose from `options`. `live` is the conflicts that could still arise.
+// allow(may-not-terminate): each level settles a conflict, and spends some of the budget.
 fn Search.explore(
   edit self,
   take options: List<BitSet>,

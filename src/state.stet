@@ -1,5 +1,7 @@
 // The stored data, and the rules that it follows. Rows are kept in memory, and each change is
 // synced to a log on disk before its response is sent.
+part promises
+
 import server/saved_state { Tx }
 import server/store
 import ./checking { Answers }
@@ -26,42 +28,113 @@ pub FindingIndexes is store.Indexes<FormKey, Finding> {
   }
 }
 
-// Everyone who can sign in works in the one office, and may read all of this.
+pub type Findings = store.Table<FormKey, Finding, store.InMemory, FindingIndexes>
+
+// Everyone who can sign in works in the one office, and may read all of this. Only the methods
+// below can edit it, so their claims cover every route. Give a new one the same claim.
 pub type State {
   // By the survey's id. A survey is large, so readers share it and don't copy it.
-  pub surveys: store.Table<Name, Frozen<Survey>> = store.Table(),
-  pub forms: store.Table<FormKey, Form> = store.Table(),
+  pub readonly surveys: store.Table<Name, Frozen<Survey>> = store.Table(),
+  pub readonly forms: store.Table<FormKey, Form> = store.Table(),
   // Only for forms that aren't clean, and that have been searched under the current rules.
-  pub findings: store.Table<FormKey, Finding, store.InMemory, FindingIndexes> = store.Table(),
+  pub readonly findings: Findings = store.Table(),
 }
 
 pub State is store.Tables
 
+pub fn State.new() -> State {
+  claim result.keeps_promises()
+
+  State {}
+}
+
 pub const database = saved_state.Database<State>.new()
 
 // Returns how many corrections borrow from this form.
-pub fn State.loans(self, key: FormKey) -> Int { @findings.count_by(it => it.donor, key) }
+pub fn State.loans(self, key: FormKey) -> Int {
+  claim result == borrowers(@findings, key)
+
+  @findings.count_by(it => it.donor, key)
+}
 
 pub fn State.has_correction(self, key: FormKey) -> Bool { @findings.get(key) is some(:proposed(_)) }
+
+// A new rule, trust or limit can spoil any finding, or allow a better one, so they're all
+// withdrawn.
+pub fn State.put_survey(edit self, survey_id: Name, take survey: Frozen<Survey>) {
+  claim @may_follow(old self)
+
+  @withdraw_findings(survey_id)
+  @surveys.put(survey_id, survey)
+}
+
+pub fn State.withdraw_findings(edit self, survey_id: Name) {
+  claim @may_follow(old self)
+  claim every key: FormKey {
+    if key.0 == survey_id { @findings.row(key) is none }
+  }
+
+  keys = @findings.keys_in(:under(survey_id))
+  for done, key in keys {
+    invariant @may_follow(old self)
+    invariant every i in 0..done { @findings.row(keys[i]) is none }
+    invariant every other: FormKey {
+      @findings.row(other) is none or (old self).findings.row(other) is not none
+    }
+
+    @withdraw(key)
+  }
+}
+
+fn State.withdraw(edit self, key: FormKey) {
+  claim @may_follow(old self)
+
+  @findings.remove(key)
+}
+
+pub fn State.add_form(edit self, key: FormKey, take answers: Answers) {
+  claim @may_follow(old self)
+
+  @forms.insert(key, Form { answers })
+}
+
+// Returns false, and saves nothing, if the finding's donor has no loans left.
+pub fn State.record(edit self, key: FormKey, take finding: Finding) -> Bool {
+  claim @may_follow(old self)
+
+  if finding is :proposed(correction) {
+    if not @is_sound(key, correction) { panic("the search proposed an unsound correction") }
+    survey = @surveys.get(key.0) else panic("a sound correction has a survey")
+    if @loans((key.0, correction.donor)) >= survey.donor_limit { return false }
+  }
+
+  @findings.put(key, finding)
+  true
+}
 
 // Marks fields as confirmed with the respondent. A correction that leaves them alone is still the
 // smallest, so it stays. Any other finding is withdrawn.
 pub fn State.confirm(edit self, key: FormKey, fields: Set<Name>) {
+  claim @may_follow(old self)
+
   var form = @forms.get(key) else panic("only a stored form is confirmed")
   if form.confirmed.has_all(fields) { return }
   form.confirmed.add_all(fields)
   still_stands =
     @findings.get(key) is some(:proposed(correction)) and not correction.alters_any(form.confirmed)
-  if not still_stands { @findings.remove(key) }
+  if not still_stands { @withdraw(key) }
   @forms.put(key, form)
 }
 
 // The search only proposes. This decides, and shares no code with it.
 fn State.is_sound(self, key: FormKey, correction: Correction) -> Bool {
+  claim if result { @is_good(key, correction) }
+
   survey = @surveys.get(key.0) else return false
   form = @forms.get(key) else return false
   donor = @forms.get((key.0, correction.donor)) else return false
   checking.is_clean(survey.value, correction.applied_to(form.answers))
+    and not correction.alters_any(form.confirmed)
     and checking.is_clean(survey.value, donor.answers)
     and correction.changes.all((name, answer) => donor.answers.get(name) == answer)
 }

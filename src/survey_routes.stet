@@ -26,11 +26,7 @@ fn define(chief: Staff<Text>, request: Request, survey_id: Name, survey: Survey)
 
   database.write(request, chief, (state, _) => {
     stored = state.surveys.get(survey_id)
-    if stored?.value != survey {
-      state.surveys.put(survey_id, Frozen.of(survey))
-      _ = state.findings.remove_range(:under(survey_id))
-    }
-
+    if stored?.value != survey { state.put_survey(survey_id, Frozen.of(survey)) }
     http.empty(if stored is none { 201 } else { 204 })
   })
 }

@@ -1,0 +1,58 @@
+// What the office is promised about the stored corrections, for the claims in state.stet.
+part of state
+
+// What each method that edits the State claims. A new State keeps the promises, so all do.
+pub spec fn State.may_follow(self, earlier: State) -> Bool {
+  @keeps_forms_of(earlier) and if earlier.keeps_promises() { @keeps_promises() }
+}
+
+// Every correction is good under the survey as it now stands, and no donor is over the limit.
+pub spec fn State.keeps_promises(self) -> Bool {
+  every key: FormKey {
+    if @findings.row(key) is some(:proposed(correction)) {
+      @is_good(key, correction)
+        and @surveys.row(key.0) is some(survey)
+        and borrowers(@findings, (key.0, correction.donor)) <= survey.donor_limit
+    }
+  }
+}
+
+// The store counts up to 1 << 50, which is far more than a survey has forms.
+spec fn borrowers(findings: Findings, donor: FormKey) -> Int {
+  min(findings.rows_with(it => it.donor, donor).size(), 1 << 50)
+}
+
+spec fn State.is_good(self, key: FormKey, correction: Correction) -> Bool {
+  survey = @surveys.row(key.0) else return false
+  form = @forms.row(key) else return false
+  donor = @forms.row((key.0, correction.donor)) else return false
+  passes_every_rule(survey.value, form.answers, correction)
+    and spares(form.confirmed, correction)
+    and is_borrowed(survey.value, donor.answers, correction)
+}
+
+spec fn passes_every_rule(survey: Survey, original: Answers, correction: Correction) -> Bool {
+  every corrected: Answers {
+    if correction.gives(original, corrected) { checking.passes(survey, corrected) }
+  }
+}
+
+spec fn spares(confirmed: Set<Name>, correction: Correction) -> Bool {
+  every name in confirmed { not correction.changes.has(name) }
+}
+
+spec fn is_borrowed(survey: Survey, donor: Answers, correction: Correction) -> Bool {
+  checking.passes(survey, donor)
+    and every name, answer in correction.changes { donor.get(name) == answer }
+}
+
+// Every form is still there, with the very same answers, and with all that was confirmed.
+spec fn State.keeps_forms_of(self, earlier: State) -> Bool {
+  every key: FormKey {
+    if earlier.forms.row(key) is some(old_form) {
+      @forms.row(key) is some(form)
+        and identical(form.answers, old_form.answers)
+        and form.confirmed.has_all(old_form.confirmed)
+    }
+  }
+}
