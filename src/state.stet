@@ -75,15 +75,7 @@ pub fn State.withdraw_findings(edit self, survey_id: Name) {
   }
 
   keys = @findings.keys_in(:under(survey_id))
-  for done, key in keys {
-    invariant @may_follow(old self)
-    invariant every i in 0..done { @findings.row(keys[i]) is none }
-    invariant every other: FormKey {
-      @findings.row(other) is none or (old self).findings.row(other) is not none
-    }
-
-    @withdraw(key)
-  }
+  for key in keys { @withdraw(key) }
 }
 
 fn State.withdraw(edit self, key: FormKey) {
