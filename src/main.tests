@@ -1,6 +1,8 @@
 // These tests run the real server on a simulated network, disk and clock.
 import json
 import tasks
+import server/access_test { Customer }
+import server/request_search
 import server/scenarios { Reply, TestClient, anonymous, as_user, kill, start }
 import ./samples { answers_of, business, business_json }
 
@@ -351,5 +353,74 @@ test "when a question is replaced, forms keep the old answer and are blank on th
     expect form.json_at("answers") == json.encode(answers_of(one_boat))
     expect form.json_at("correction.changes") == `{"atoll":"south"}`
     expect ann.get("/surveys/2027/report").int_at("questions.atoll.needed_repair") == 1
+  })
+}
+
+// This runs many times, each with a different fault inside `simulate`: a crash, a power loss, a
+// full disk or a failed sync, at each write and sync in turn.
+test "whatever fails, an acknowledged form is kept and a retry doesn't borrow twice"
+    with scenarios {
+  with_office((_, ann) => {
+    _ = submit(ann, "donor", one_boat)
+    replies = simulate(() => tasks.map_index(3, i => submit(ann, "{i}", no_boats)))
+    for i, reply in replies {
+      if reply.end is :status(201) { expect get_form(ann, "{i}").body == reply.body }
+    }
+
+    // A client that got no reply can't tell if its form was saved, so it sends it again.
+    retries = tasks.map_index(3, i => submit(ann, "{i}", no_boats))
+    expect retries.map(reply => reply.text_at("status")).sorted()
+      == ["no_donor", "proposed", "proposed"]
+    expect get_form(ann, "donor").int_at("loans") == 2
+  })
+}
+
+// The next two tests find each route by themselves, and start from the requests that this sends.
+fn set_up_office(name: Str) -> Customer {
+  chief = log_in("chief")
+  _ = hire(chief, name)
+  leaver_id = hire(chief, "{name}_leaver")
+  (assistant, leaver) = (log_in(name), log_in("{name}_leaver"))
+  _ = chief.put("/surveys/2027", business_json)
+  two_conditions = `["one", "several"], "island": ["south"]}}`
+  _ = chief.put("/surveys/2028", business_json.replace(`["one", "several"]}}`, two_conditions))
+  _ = submit(leaver, "{name}-early", no_boats)
+  _ = submit(assistant, "{name}-donor", one_boat)
+  _ = assistant.post("/surveys/2027/corrections", "")
+  _ = submit(assistant, "{name}-late", no_boats)
+  _ = confirm(assistant, "{name}-late", "boats")
+  Customer {
+    people: [assistant],
+    staff: [chief],
+    staff_only: [
+      "/assistants/*",
+      "PUT /surveys/:survey_id",
+      "DELETE /surveys/:survey_id/corrections",
+    ],
+    leavers: [(leaver, chief.new_request("DELETE", "/assistants/{leaver_id}", ""))],
+  }
+}
+
+// The office shares all of its data, so this is about strangers and the chief's own routes.
+test "each route lets in only those that it should" with scenarios {
+  set_time_limit(5m)
+  access_test.run(with_server, set_up_office, [:shared("/*")])
+}
+
+// This fails if a generated request breaks a rule in state.stet, causes a panic or gets a 500.
+test "no sequence of requests breaks a rule" (seed: request_search.Seed) with scenarios {
+  request_search.run(with_server, seed, set_up_office)
+}
+
+test "a stranger gets nothing from any of a survey's routes" with scenarios {
+  with_office((_, ann) => {
+    _ = submit(ann, "a", no_boats)
+    for path in ["", "/forms", "/forms/a", "/report"] {
+      expect anonymous().get("/surveys/2027{path}").status() == 401
+    }
+
+    expect submit(anonymous(), "b", no_boats).status() == 401
+    expect confirm(anonymous(), "a", "boats").status() == 401
+    expect anonymous().post("/surveys/2027/corrections", "").status() == 401
   })
 }
