@@ -47,6 +47,8 @@ test "the chief stores a survey, and it survives a crash" with scenarios {
     kill()
     start([])
     expect chief.get("/surveys/2027").body == json.encode(business())
+    expect chief.get("/surveys").body == `{"surveys":["2027"]}`
+    expect anonymous().get("/surveys").status() == 401
     expect anonymous().get("/surveys/2027").status() == 401
   })
 }

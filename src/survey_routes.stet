@@ -1,5 +1,6 @@
 // The routes for storing and reading a survey's questions and rules.
 import error
+import json { Json }
 import server/http { Request, Response, SignedIn, Staff }
 import server/verbs { Verbs }
 import ./repair
@@ -7,11 +8,18 @@ import ./state { database }
 import ./survey { Mistake, Name, Survey }
 
 pub fn add_routes(edit router: http.Router<Text>) {
+  router.read("GET /surveys", list)
   router.read("GET /surveys/:survey_id", show)
   router.with(http.Options { max_body: 1 << 20 }, group => {
     // allow(mass-assignment): the chief sets every field of a survey.
     group.write("PUT /surveys/:survey_id", define)
   })
+}
+
+data SurveyIds is Json { surveys: List<Name> }
+
+fn list(_: SignedIn<Text>) -> SurveyIds {
+  SurveyIds { surveys: database.state().surveys.all().keys() }
 }
 
 fn show(_: SignedIn<Text>, survey_id: Name) -> Survey {
