@@ -18,3 +18,21 @@
 5. Every replacement is a real answer from a clean form of the same survey.
 6. No correction changes more fields than it has to, or more trusted ones.
 7. Only the chief changes the rules, and nobody outside the office sees a form.
+
+## Other rules
+- The most similar form is the one with the most answers in common, among those whose values fit a
+  smallest set of fields. Ties go to the one that has lent least, and then to the first id.
+- All of a correction's values come from one donor. A corrected form never lends.
+- A donor is chosen from the clean forms that were there at the search. A later, nearer one doesn't
+  replace it. A batch serves its forms in the order of their ids, compared as text.
+- A blank is a question that's left out. It, or an answer that's none of the categories, is kept as
+  sent, always needs repair, and can't be confirmed. Case and spaces count.
+- A form that answers an unknown question is refused. So is a used id with different answers, while
+  the same answers again only add confirmations, and repeat the search if there's no correction.
+- Confirming a field that the correction doesn't change leaves that correction in place.
+- A survey is refused if a rule names an unknown question or category, or if the search shows that
+  no form could pass. Storing the same survey again, even in another order, changes nothing.
+- The chief may change the questions too. Forms keep their answers to one that's dropped, and are
+  blank on one that's added.
+- Surveys and forms are never deleted. An assistant who forgets their password is removed and added
+  again.
