@@ -391,6 +391,9 @@ fn set_up_office(name: Str) -> Customer {
   _ = assistant.post("/surveys/2027/corrections", "")
   _ = submit(assistant, "{name}-late", no_boats)
   _ = confirm(assistant, "{name}-late", "boats")
+  confirmed = `{"answers":{"sector":"fishing","boats":"none"},"confirmed":["sector"]}`
+  _ = assistant.put("/surveys/2027/forms/{name}-confirmed", confirmed)
+  _ = chief.delete("/assistants/{leaver_id}")
   Customer {
     people: [assistant],
     staff: [chief],
@@ -399,7 +402,7 @@ fn set_up_office(name: Str) -> Customer {
       "PUT /surveys/:survey_id",
       "DELETE /surveys/:survey_id/corrections",
     ],
-    leavers: [(leaver, chief.new_request("DELETE", "/assistants/{leaver_id}", ""))],
+    refused: [(leaver, "/surveys/*")],
   }
 }
 
