@@ -391,7 +391,7 @@ fn set_up_office(name: Str) -> Customer {
   _ = assistant.post("/surveys/2027/corrections", "")
   _ = submit(assistant, "{name}-late", no_boats)
   _ = confirm(assistant, "{name}-late", "boats")
-  confirmed = `{"answers":{"sector":"fishing","boats":"none"},"confirmed":["sector"]}`
+  confirmed = `{"answers":{"sector":"fishing","boats":"none"},"confirmed":["sector","boats"]}`
   _ = assistant.put("/surveys/2027/forms/{name}-confirmed", confirmed)
   _ = chief.delete("/assistants/{leaver_id}")
   Customer {
@@ -414,6 +414,7 @@ test "each route lets in only those that it should" with scenarios {
 
 // This fails if a generated request breaks a rule in state.stet, causes a panic or gets a 500.
 test "no sequence of requests breaks a rule" (seed: request_search.Seed) with scenarios {
+  set_time_limit(120s)
   request_search.run(with_server, seed, set_up_office)
 }
 
