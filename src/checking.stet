@@ -33,6 +33,10 @@ pub fn is_clean(survey: Survey, answers: Answers) -> Bool {
 
 // Returns the questions that are blank, or whose answer is none of their categories.
 pub fn invalid_fields(survey: Survey, answers: Answers) -> List<Name> {
+  claim every name, question in survey.questions {
+    result.has(name) == not (answers.get(name) is some(answer) and question.categories.has(answer))
+  }
+
   survey.questions.filter_map((name, question) => {
     if is_one_of(answers, name, question.categories) { none } else { some(name) }
   })

@@ -6,7 +6,7 @@ import server/verbs { Verbs }
 import ./checking { Answers }
 import ./form_view { FormView, Status }
 import ./proposals
-import ./state { database }
+import ./state { database, FormKey, State }
 import ./survey { Name, Survey }
 
 pub fn add_routes(edit router: http.Router<Text>) {
@@ -32,7 +32,7 @@ fn list(_: SignedIn<Text>, request: Request, survey_id: Name, wanted: Wanted) ->
         return none
       }
 
-      form_view.of(state, survey.value, key, form)
+      form_view.of(state, key)
     })
 
     FormPage { forms: page.items, next: page.next }
@@ -44,10 +44,7 @@ fn show(_: SignedIn<Text>, survey_id: Name, form_id: Name) -> FormView {
 }
 
 fn view_of(survey_id: Name, form_id: Name) -> FormView {
-  state = database.state()
-  survey = error.found(state.surveys.get(survey_id))
-  key = (survey_id, form_id)
-  form_view.of(state.value, survey.value, key, error.found(state.forms.get(key)))
+  error.found(form_view.of(database.state().value, (survey_id, form_id)))
 }
 
 data Submission is Json { answers: Answers, confirmed: Set<Name> = Set() }
@@ -62,23 +59,40 @@ fn submit(
   sent: Submission,
 ) -> Response {
   key = (survey_id, form_id)
-  is_new = database.change(caller, (state, _) => {
-    survey = error.found(state.surveys.get(survey_id))
-    stored = state.forms.get(key)
-    if stored is none {
-      check_questions(survey.value, sent.answers)
-      state.add_form(key, sent.answers)
-    } else if stored?.answers != sent.answers {
-      fail error.conflict("that form was submitted with other answers", code: "already_submitted")
-    }
-
-    check_confirmable(survey.value, sent.answers, sent.confirmed)
-    state.confirm(key, sent.confirmed)
-    stored is none
-  })
-
+  is_new = database.change(caller, (state, _) => save_submission(edit state, key, sent))
   _ = proposals.propose(request, caller, survey_id, :one(form_id))
   http.json_of(if is_new { 201 } else { 200 }, view_of(survey_id, form_id))
+}
+
+// Returns true if the form is new.
+fn save_submission(edit state: State, key: FormKey, sent: Submission) -> Bool {
+  claim if succeeds {
+    result == ((old state).forms.row(key) is none)
+      and state.forms.row(key) is some(form)
+      and form.answers == sent.answers
+      and form.confirmed.has_all(sent.confirmed)
+  }
+
+  // A new form is accepted whatever its answers are, if they're to the survey's questions.
+  claim if (old state).surveys.row(key.0) is some(survey)
+      and (old state).forms.row(key) is none
+      and (every name, _ in sent.answers { survey.questions.has(name) })
+      and are_confirmable(survey.value, sent.answers, sent.confirmed) {
+    succeeds
+  }
+
+  survey = error.found(state.surveys.get(key.0))
+  stored = state.forms.get(key)
+  if stored is none {
+    check_questions(survey.value, sent.answers)
+    state.add_form(key, sent.answers)
+  } else if stored?.answers != sent.answers {
+    fail error.conflict("that form was submitted with other answers", code: "already_submitted")
+  }
+
+  check_confirmable(survey.value, sent.answers, sent.confirmed)
+  state.confirm(key, sent.confirmed)
+  stored is none
 }
 
 data Confirmation is Json { confirmed: Set<Name> }
@@ -91,14 +105,23 @@ fn confirm(
   sent: Confirmation,
 ) -> FormView {
   key = (survey_id, form_id)
-  database.change(caller, (state, _) => {
-    survey = error.found(state.surveys.get(survey_id))
-    check_confirmable(survey.value, error.found(state.forms.get(key)).answers, sent.confirmed)
-    state.confirm(key, sent.confirmed)
-  })
-
+  database.change(caller, (state, _) => save_confirmation(edit state, key, sent.confirmed))
   _ = proposals.propose(request, caller, survey_id, :one(form_id))
   view_of(survey_id, form_id)
+}
+
+fn save_confirmation(edit state: State, key: FormKey, fields: Set<Name>) {
+  claim succeeds
+    == ((old state).surveys.row(key.0) is some(survey)
+      and (old state).forms.row(key) is some(form)
+      and are_confirmable(survey.value, form.answers, fields))
+  claim if succeeds {
+    state.forms.row(key) is some(form) and form.confirmed.has_all(fields)
+  }
+
+  survey = error.found(state.surveys.get(key.0))
+  check_confirmable(survey.value, error.found(state.forms.get(key)).answers, fields)
+  state.confirm(key, fields)
 }
 
 // A misspelled question would count as a blank, and its real answer would be replaced.
@@ -115,11 +138,21 @@ fn check_questions(survey: Survey, answers: Answers) {
 
 // A confirmation is for good, so confirming a blank would leave the form beyond repair.
 fn check_confirmable(survey: Survey, answers: Answers, fields: Set<Name>) {
+  claim succeeds == are_confirmable(survey, answers, fields)
+
   invalid = checking.invalid_fields(survey, answers)
   for name in fields {
     if not survey.questions.has(name) or invalid.has(name) {
       reason = error.bad_request("has to be a question that's answered with one of its categories")
       fail error.with_field(reason, "confirmed.{name}")
     }
+  }
+}
+
+spec fn are_confirmable(survey: Survey, answers: Answers, fields: Set<Name>) -> Bool {
+  every name in fields {
+    survey.questions.get(name) is some(question)
+      and answers.get(name) is some(answer)
+      and question.categories.has(answer)
   }
 }

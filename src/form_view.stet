@@ -31,16 +31,30 @@ pub data FormView {
 
 pub FormView is Json
 
-pub fn of(state: State, survey: Survey, key: FormKey, form: Form) -> FormView {
+// Returns none if there's no such form.
+pub fn of(state: State, key: FormKey) -> FormView? {
+  claim if state.surveys.row(key.0) is some(survey) and state.forms.row(key) is some(form) {
+    result is some(view)
+      and view.id == key.1
+      and identical(view.answers, form.answers)
+      and identical(view.confirmed, form.confirmed)
+      and shows(view.correction, form, state.findings.row(key))
+      and if view.status is :clean { checking.passes(survey.value, form.answers) }
+  } else {
+    result is none
+  }
+
+  survey = try state.surveys.get(key.0)
+  form = try state.forms.get(key)
   finding = state.findings.get(key)
-  status = status_of(survey, form, finding)
+  status = status_of(survey.value, form, finding)
   FormView {
     id: key.1,
     answers: form.answers,
     confirmed: form.confirmed,
     status,
-    invalid_fields: checking.invalid_fields(survey, form.answers),
-    broken_rules: checking.broken_rules(survey, form.answers),
+    invalid_fields: checking.invalid_fields(survey.value, form.answers),
+    broken_rules: checking.broken_rules(survey.value, form.answers),
     fields_to_change: finding?.fields_to_change(),
     correction: correction_of(form, finding),
     loans: if status is :clean { some(state.loans(key)) } else { none },
@@ -57,10 +71,17 @@ pub fn status_of(survey: Survey, form: Form, finding: Finding?) -> Status {
   }
 }
 
+// A correction is shown just when one is stored, and as it's stored.
+spec fn shows(view: CorrectionView?, form: Form, finding: Finding?) -> Bool {
+  some(:proposed(stored)) = finding else return view is none
+  view is some(shown)
+    and shown.donor == stored.donor
+    and identical(shown.changes, stored.changes)
+    and stored.gives(form.answers, shown.answers)
+}
+
 fn correction_of(form: Form, finding: Finding?) -> CorrectionView? {
-  claim if finding is some(:proposed(stored)) {
-    result is some(view) and stored.gives(form.answers, view.answers)
-  }
+  claim shows(result, form, finding)
 
   some(:proposed(correction)) = finding else return none
   CorrectionView {

@@ -63,6 +63,7 @@ pub fn State.has_correction(self, key: FormKey) -> Bool { @findings.get(key) is 
 // withdrawn.
 pub fn State.put_survey(edit self, survey_id: Name, take survey: Frozen<Survey>) {
   claim @may_follow(old self)
+  claim identical(@surveys.row(survey_id), some(old survey))
 
   @withdraw_findings(survey_id)
   @surveys.put(survey_id, survey)
@@ -86,6 +87,9 @@ fn State.withdraw(edit self, key: FormKey) {
 
 pub fn State.add_form(edit self, key: FormKey, take answers: Answers) {
   claim @may_follow(old self)
+  claim @forms.row(key) is some(form)
+    and identical(form.answers, old answers)
+    and form.confirmed.is_empty()
 
   @forms.insert(key, Form { answers })
 }
@@ -93,6 +97,17 @@ pub fn State.add_form(edit self, key: FormKey, take answers: Answers) {
 // Returns false, and saves nothing, if the finding's donor has no loans left.
 pub fn State.record(edit self, key: FormKey, take finding: Finding) -> Bool {
   claim @may_follow(old self)
+  claim if result {
+    identical(@findings.row(key), some(old finding))
+  } else {
+    identical(self, old self)
+  }
+
+  // Only the limit refuses a finding.
+  claim result
+    or old finding is :proposed(correction)
+      and @surveys.row(key.0) is some(survey)
+      and borrowers(@findings, (key.0, correction.donor)) >= survey.donor_limit
 
   if finding is :proposed(correction) {
     if not @is_sound(key, correction) { panic("the search proposed an unsound correction") }
@@ -108,6 +123,11 @@ pub fn State.record(edit self, key: FormKey, take finding: Finding) -> Bool {
 // smallest, so it stays. Any other finding is withdrawn.
 pub fn State.confirm(edit self, key: FormKey, fields: Set<Name>) {
   claim @may_follow(old self)
+  claim @forms.row(key) is some(form)
+    and (old self).forms.row(key) is some(earlier)
+    and every name: Name {
+      form.confirmed.has(name) == (fields.has(name) or earlier.confirmed.has(name))
+    }
 
   var form = @forms.get(key) else panic("only a stored form is confirmed")
   if form.confirmed.has_all(fields) { return }
@@ -120,7 +140,7 @@ pub fn State.confirm(edit self, key: FormKey, fields: Set<Name>) {
 
 // The search only proposes. This decides, and shares no code with it.
 fn State.is_sound(self, key: FormKey, correction: Correction) -> Bool {
-  claim if result { @is_good(key, correction) }
+  claim result == @is_good(key, correction)
 
   survey = @surveys.get(key.0) else return false
   form = @forms.get(key) else return false
