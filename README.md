@@ -85,7 +85,7 @@ as large as it may be.
 that the store itself works:
 - Every stored correction passes every rule of the survey as it now stands, and alters no confirmed
   field. Its values are the answers of a clean form in the same survey.
-- No form has more loans than the limit. That the store's index counts every loan is only tested.
+- No more corrections borrow from a form than the limit allows.
 - No form is removed, no stored answer is changed, and no confirmation is lost.
 
 **Checked at run time.** The search itself isn't proved. The first of those holds because each

@@ -17,9 +17,14 @@ pub spec fn State.keeps_promises(self) -> Bool {
   }
 }
 
-// The store counts up to 1 << 50, which is far more than a survey has forms.
-spec fn borrowers(findings: Findings, donor: FormKey) -> Int {
-  min(findings.rows_with(it => it.donor, donor).size(), 1 << 50)
+// This counts the rows themselves, so it doesn't rest on the index that the code asks. The store
+// counts up to 1 << 50, which is far more than a survey has forms.
+pub spec fn borrowers(findings: Findings, donor: FormKey) -> Int {
+  min(findings.entries().count(((key, finding)) => borrows(key, finding, donor)), 1 << 50)
+}
+
+spec fn borrows(key: FormKey, finding: Finding, donor: FormKey) -> Bool {
+  key.0 == donor.0 and finding is :proposed(correction) and correction.donor == donor.1
 }
 
 spec fn State.is_good(self, key: FormKey, correction: Correction) -> Bool {

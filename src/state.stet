@@ -54,7 +54,17 @@ pub const database = saved_state.Database<State>.new()
 pub fn State.loans(self, key: FormKey) -> Int {
   claim result == borrowers(@findings, key)
 
-  @findings.count_by(it => it.donor, key)
+  count = @findings.count_by(it => it.donor, key)
+
+  // The index has every row that borrows from the form, and no other.
+  spec indexed = @findings.rows_with(it => it.donor, key)
+  spec rows = @findings.entries().filter(((id, finding)) => borrows(id, finding, key))
+  prove every (id, _) in rows { indexed.has(id) }
+  prove rows.all_distinct(row => row.0)
+  proof pigeonhole(rows, row => row.0, indexed.keys())
+  prove every id in indexed.keys() { rows.map(row => row.0).has(id) }
+  proof pigeonhole(indexed.keys(), id => id, rows.map(row => row.0))
+  count
 }
 
 pub fn State.has_correction(self, key: FormKey) -> Bool { @findings.get(key) is some(:proposed(_)) }

@@ -83,6 +83,17 @@ test "no form lends more often than the limit" {
     == "no form lends more often than the limit"
 }
 
+test "a loan counts whatever it borrows, and only against that survey's form" {
+  var state = office()
+  state.propose("a", each("- one", "- one many high south"), "clean")
+  state.propose("b", "- one", "faulty")
+  state.findings.put(("other", "a"), :proposed(Correction { donor: "clean", changes: Map() }))
+  state.findings.put(("s", "c"), :no_donor(["boats"]))
+  expect state.loans(("s", "clean")) == 1
+  state.withdraw_findings("s")
+  expect state.loans(("s", "clean")) == 0 and state.loans(("other", "clean")) == 1
+}
+
 test "a survey that changes has its findings withdrawn" {
   var before = office()
   before.propose("a", "- one", "clean")
