@@ -81,7 +81,7 @@ as large as it may be.
 
 ## What's proved, and what isn't
 
-**Proved,** of every way that the code can edit the stored data (src/promises.stet), and assuming
+**Proved,** of every change that any route can make to the stored data (src/promises.stet), assuming
 that the store itself works:
 - Every stored correction passes every rule of the survey as it now stands, and alters no confirmed
   field. Its values are the answers of a clean form in the same survey.

@@ -31,7 +31,7 @@ pub FindingIndexes is store.Indexes<FormKey, Finding> {
 pub type Findings = store.Table<FormKey, Finding, store.InMemory, FindingIndexes>
 
 // Everyone who can sign in works in the one office, and may read all of this. Only the methods
-// below can edit it, so their claims cover every route. Give a new one the same claim.
+// below can edit it. `rules` has every route prove `may_follow`, so a new one will want that claim.
 pub type State {
   // By the survey's id. A survey is large, so readers share it and don't copy it.
   pub readonly surveys: store.Table<Name, Frozen<Survey>> = store.Table(),
@@ -231,5 +231,11 @@ pub State is saved_state.Stored {
       within_quota,
       message: "This survey already has 10,000 forms.",
     )
+
+    // Every change that the server can make has to prove this, whichever methods it calls. Only the
+    // tests that break a rule on purpose skip the proof.
+    if not tx.skips_proof {
+      proved require after.may_follow(before)
+    }
   }
 }
