@@ -17,6 +17,13 @@ import ./state { chief_role, database }
 import ./survey_routes
 
 fn add_routes(edit router: http.Router<Text>) {
+  // Outsiders can only log in, and ask if the server is up.
+  claim before http.Router.adds(_, route, _) {
+    route.entry is :credential | :staff
+      or route.text == "POST /login"
+      or route.text == "GET /healthz"
+  }
+
   accounts.add_routes(edit router)
   survey_routes.add_routes(edit router)
 

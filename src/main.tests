@@ -4,6 +4,7 @@ import tasks
 import server/access_test { Customer }
 import server/request_search
 import server/scenarios { Reply, TestClient, anonymous, as_user, kill, start }
+import server/two_worlds
 import ./samples { answers_of, business, business_json }
 
 fn with_server(scenario: fn()) {
@@ -428,5 +429,23 @@ test "a stranger gets nothing from any of a survey's routes" with scenarios {
     expect submit(anonymous(), "b", no_boats).status() == 401
     expect confirm(anonymous(), "a", "boats").status() == 401
     expect anonymous().post("/surveys/2027/corrections", "").status() == 401
+  })
+}
+
+test "a stranger or a removed assistant can't tell that a form exists" with scenarios {
+  two_worlds.run(with_server, worlds => {
+    chief = log_in("chief")
+    leaver_id = hire(chief, "leaver")
+    leaver = log_in("leaver")
+    _ = chief.put("/surveys/2027", business_json)
+    _ = submit(leaver, "donor", one_boat)
+    _ = chief.delete("/assistants/{leaver_id}")
+    _ = worlds.secretly(
+      owner: chief,
+      outsiders: [leaver, anonymous()],
+      () => submit(chief, "a", no_boats),
+    )
+
+    worlds.also_get(["/surveys/2027/forms?status=proposed"])
   })
 }

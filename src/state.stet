@@ -179,7 +179,8 @@ pub State is saved_state.Stored {
     State { surveys, forms, findings } = after
 
     by_chief = surveys.all_changes(before.surveys, (_, _, _) => tx.role >= chief_role)
-    tx.guard_rule("only the chief changes a survey", by_chief)
+    kept_by_chief = tx.keeps_rule("only the chief changes a survey", by_chief)
+    proved require kept_by_chief
 
     answers_are_kept = forms.all_changes(before.forms, (_, old_form, new_form) => {
       earlier = old_form else return true
