@@ -77,17 +77,35 @@ fn with_values_of(answers: Answers, donor: Answers, names: [Name]) -> Answers {
 test "findings agree with trying every best set with every donor" (seed: u64) {
   var rng = random.new(seed)
   survey = worlds.random_survey(edit rng)
+  compare_findings(edit rng, survey, survey)
+}
+
+test "they agree when a form breaks many rules that overlap" (seed: u64) {
+  var rng = random.new(seed)
+  survey = worlds.tangled_survey(edit rng)
+  compare_findings(edit rng, survey, survey)
+}
+
+test "they agree when questions have hundreds of categories" (seed: u64) {
+  var rng = random.new(seed)
+  survey = worlds.random_survey(edit rng)
+  compare_findings(edit rng, survey, worlds.widened(edit rng, survey))
+}
+
+// Tries every combination of `survey`, and searches `searched`, which has to give the same
+// findings.
+fn compare_findings(edit rng: random.Rng, survey: Survey, searched: Survey) {
   clean = worlds.all_clean_answers(survey)
   donor_count = if clean.is_empty() { 0 } else { rng.below(6) }
   donors = List.filled_by(donor_count, _ => worlds.pick(edit rng, clean))
-  var repairer = Repairer(survey), loans = List.filled(donors.size, 0)
+  var repairer = Repairer(searched), loans = List.filled(donors.size, 0)
   for at, donor in donors { repairer.add_donor("{at}", donor, 0) }
 
   for _ in 0..12 {
     answers = worlds.random_answers(edit rng, survey)
     if clean.has(answers) { continue }
     confirmed = survey.questions.keys().filter(_ => rng.below(5) == 0)
-    best = worlds.best_sets(survey, answers, confirmed)
+    best = worlds.best_sets(survey, clean, answers, confirmed)
     expected_donor = List
       .filled_by(donors.size, at => at)
       .filter(at => loans[at] < survey.donor_limit)

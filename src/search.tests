@@ -1,6 +1,7 @@
 import json
 import random
 import ./checking { Answers }
+import ./repair { steps_per_form }
 import ./samples { answers_of, business, business_json }
 import ./survey { Categories, Name, Question, Rule, Survey }
 import ./worlds
@@ -49,12 +50,36 @@ test "the search finds a set that's as good as the best of all combinations" (se
   for _ in 0..20 {
     survey = worlds.random_survey(edit rng)
     answers = worlds.random_answers(edit rng, survey)
-    best = worlds.best_sets(survey, answers, [])
+    best = worlds.best_sets(survey, worlds.all_clean_answers(survey), answers, [])
     match fields_to_change(survey, answers) {
       some(names) => expect best.has(names)
       none => expect best.is_empty()
     }
   }
+}
+
+test "99 of the most trusted fields are changed sooner than 100 of the least trusted" {
+  trusted = List.filled_by(99, at => Name("trusted{at}"))
+  doubtful = List.filled_by(100, at => Name("doubtful{at}"))
+  yes: Categories = Set.of([Name("yes")])
+  no: Categories = Set.of([Name("no")])
+  var survey = Survey { ..business(), rules: Map() }
+  survey.questions = Map.of(doubtful + trusted, name => {
+    (name, Question { categories: yes.union(no), trust: if trusted.has(name) { 1_000 } else { 1 } })
+  })
+
+  // A yes to any trusted question needs a no to every doubtful one.
+  for name in trusted {
+    for group in doubtful.chunks(20) {
+      survey.rules["{name}-{group[0]}"] = Rule {
+        when: Map.of_pairs([(name, yes)]),
+        then: Map.of(group, each => (each, no)),
+      }
+    }
+  }
+
+  answers: Answers = Map.of(doubtful + trusted, name => (name, "yes"))
+  expect fields_to_change(survey, answers, steps: steps_per_form) == trusted
 }
 
 test "one field that breaks many rules is found quickly, among many that are less trusted" {

@@ -1,16 +1,21 @@
-// Small random surveys, and a slow, plain way to repair their forms that the tests compare with.
+// Random surveys, and a slow, plain way to repair their forms that the tests compare with.
 import random { Rng }
-import ./checking { Answers }
+import ./checking { Answer, Answers }
 import ./survey { Categories, Conditions, Name, Question, Rule, Survey }
 
 // Trust has few levels, so that there are many ties.
-pub fn random_survey(edit rng: Rng) -> Survey {
+fn random_questions(edit rng: Rng, count: Int) -> Map<Name, Question> {
   var questions = Map<Name, Question>()
-  for at in 0..2 + rng.below(4) {
+  for at in 0..count {
     categories = Set.of(List.filled_by(2 + rng.below(2), value => Name("c{value}")))
     questions["q{at}"] = Question { categories, trust: [1, 2, 1_000][rng.below(3)] }
   }
 
+  questions
+}
+
+pub fn random_survey(edit rng: Rng) -> Survey {
+  questions = random_questions(edit rng, 2 + rng.below(4))
   var rules = Map<Name, Rule>()
   for at in 0..rng.below(7) {
     when =
@@ -19,6 +24,54 @@ pub fn random_survey(edit rng: Rng) -> Survey {
   }
 
   Survey { questions, rules, donor_limit: rng.below(4) }
+}
+
+// Has 60 rules on 9 questions, so that a random form breaks many that overlap. The rules are drawn
+// to let a few forms through.
+pub fn tangled_survey(edit rng: Rng) -> Survey {
+  questions = random_questions(edit rng, 9)
+  var survey = Survey { questions, rules: Map(), donor_limit: 2 }
+  passing = List.filled_by(3, _ => {
+    Map.of(
+      questions.keys(),
+      name => (name, Answer(pick(edit rng, questions[name].categories.keys()))),
+    )
+  })
+
+  while survey.rules.size < 60 {
+    when = random_conditions(edit rng, questions, 1 + rng.below(4))
+    rule = Rule { when, then: random_conditions(edit rng, questions, 1 + rng.below(2)) }
+    alone = Survey { ..survey, rules: Map.of_pairs([(Name("r"), rule)]) }
+    if passing.all(answers => checking.is_clean(alone, answers)) {
+      survey.rules["r{survey.rules.size}"] = rule
+    }
+  }
+
+  survey
+}
+
+// Splits each category into up to 333 that the rules treat alike, in a random order. The same
+// fields are then the best to change, and the old categories are still there.
+pub fn widened(edit rng: Rng, survey: Survey) -> Survey {
+  var wide = copy survey
+  for name, question in survey.questions {
+    count = [2, 32, 100, 333][rng.below(4)]
+    var shuffled = split(question.categories, count).keys()
+    rng.shuffle(edit shuffled)
+    wide.questions[name].categories = Set.of(shuffled)
+    for rule_name, rule in survey.rules {
+      if rule.when.get(name) is some(few) { wide.rules[rule_name].when[name] = split(few, count) }
+      if rule.then.get(name) is some(few) { wide.rules[rule_name].then[name] = split(few, count) }
+    }
+  }
+
+  wide
+}
+
+fn split(categories: Categories, count: Int) -> Categories {
+  Set.of(categories.keys().flat_map(name => {
+    List.filled_by(count, at => if at == 0 { name } else { Name("{name}-{at}") })
+  }))
 }
 
 fn random_conditions(edit rng: Rng, questions: Map<Name, Question>, count: Int) -> Conditions {
@@ -72,8 +125,14 @@ pub fn weight(survey: Survey, names: [Name]) -> (Int, Int) {
 }
 
 // Returns every best set of fields to change, with repeats. It's empty if no repair is possible.
-pub fn best_sets(survey: Survey, answers: Answers, fixed: [Name]) -> List<List<Name>> {
-  sets = all_clean_answers(survey)
+// `all_clean` is all the answers that pass.
+pub fn best_sets(
+  survey: Survey,
+  all_clean: [Answers],
+  answers: Answers,
+  fixed: [Name],
+) -> List<List<Name>> {
+  sets = all_clean
     .map(clean => differences(survey, answers, clean))
     .filter(names => not names.any(name => fixed.has(name)))
   least = sets.map(names => weight(survey, names)).min()
