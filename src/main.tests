@@ -1,11 +1,15 @@
 // These tests run the real server on a simulated network, disk and clock.
-import json
+import json { Json }
+import random { Rng }
 import tasks
 import server/access_test { Customer }
 import server/request_search
 import server/scenarios { Reply, TestClient, anonymous, as_user, kill, start }
 import server/two_worlds
+import ./plain_office { PlainForm, PlainOffice, PlainReport }
 import ./samples { answers_of, business, business_json }
+import ./survey { Name }
+import ./worlds
 
 fn with_server(scenario: fn()) {
   scenarios.run(main, settings: ["CHIEF_NAME=chief", "CHIEF_PASSWORD=chief password"], scenario)
@@ -433,19 +437,104 @@ test "a stranger gets nothing from any of a survey's routes" with scenarios {
 }
 
 test "a stranger or a removed assistant can't tell that a form exists" with scenarios {
-  two_worlds.run(with_server, worlds => {
+  two_worlds.run(with_server, pair => {
     chief = log_in("chief")
     leaver_id = hire(chief, "leaver")
     leaver = log_in("leaver")
     _ = chief.put("/surveys/2027", business_json)
     _ = submit(leaver, "donor", one_boat)
     _ = chief.delete("/assistants/{leaver_id}")
-    _ = worlds.secretly(
+    _ = pair.secretly(
       owner: chief,
       outsiders: [leaver, anonymous()],
       () => submit(chief, "a", no_boats),
     )
 
-    worlds.also_get(["/surveys/2027/forms?status=proposed"])
+    pair.also_get(["/surveys/2027/forms?status=proposed"])
   })
+}
+
+// The two surveys use the same ids for their forms, and one's id begins with the other's.
+test "the server agrees with a plain model after each of many random requests" (seed: u64)
+    with scenarios {
+  set_time_limit(120s)
+  with_server(() => {
+    chief = log_in("chief")
+    paths = ["/surveys/20", "/surveys/2027"]
+    var rng = random.new(seed), offices = List<PlainOffice>()
+    for path in paths {
+      offices.push(PlainOffice { survey: worlds.survey_without_ties(edit rng) })
+      expect chief.put(path, json.encode(offices[offices.size - 1].survey)).status() == 201
+    }
+
+    for _ in 0..50 {
+      chosen = if rng.below(4) == 0 { 0 } else { 1 }
+      send_random_request(edit rng, chief, paths[chosen], edit offices[chosen])
+      for at, path in paths {
+        expect listed_forms(chief, "{path}/forms") == offices[at].listed()
+        expect json.decode<PlainReport>(chief.get("{path}/report").body) == offices[at].report()
+      }
+    }
+
+    kill()
+    start([])
+    for at, path in paths {
+      for status in plain_office.statuses {
+        expect listed_forms(chief, "{path}/forms?status={status}")
+          == offices[at].listed().filter(form => form.status == status)
+      }
+    }
+  })
+}
+
+data FormList is Json { forms: List<PlainForm> }
+
+fn listed_forms(client: TestClient, path: Str) -> List<PlainForm> {
+  json.decode<FormList>(client.get(path).body).forms
+}
+
+// Sends it to both the server and the model, and compares their replies.
+fn send_random_request(edit rng: Rng, chief: TestClient, path: Str, edit office: PlainOffice) {
+  id = Name("{rng.below(16)}")
+  fields = office.survey.questions.keys().filter(_ => rng.below(4) == 0)
+  match rng.below(20) {
+    0..=10 => {
+      answers = match (rng.below(6), office.form(id)) {
+        (0..=3, some(stored)) => stored.answers
+        (0..=1, _) => worlds.pick(edit rng, worlds.all_clean_answers(office.survey))
+        else => worlds.random_answers(edit rng, office.survey)
+      }
+
+      confirmed = if rng.below(3) == 0 { fields } else { [] }
+      body = json.object().put("answers", answers).put("confirmed", confirmed).finish()
+      expect chief.put("{path}/forms/{id}", body).status() == office.submit(id, answers, confirmed)
+    }
+    11..=14 => {
+      body = json.object().put("confirmed", fields).finish()
+      expect chief.post("{path}/forms/{id}/confirmations", body).status()
+        == office.confirm(id, fields)
+    }
+    15..=17 => {
+      (after, limit) = if rng.below(2) == 0 { (Text(id), 1 + rng.below(3)) } else { ("", 500) }
+      expect chief.post("{path}/corrections?after={after}&limit={limit}", "").int_at("searched")
+        == office.search_page(after, limit)
+    }
+    else => match rng.below(4) {
+      0 => {
+        expect chief.delete("{path}/corrections").status() == 204
+        office.withdraw_all()
+      }
+      kind => {
+        var survey = copy office.survey
+        match kind {
+          1 => survey = worlds.survey_without_ties(edit rng)
+          2 => survey.donor_limit = rng.below(4)
+          else => _ = survey.rules.swap_remove("r{rng.below(3)}")
+        }
+
+        expect chief.put(path, json.encode(survey)).status() == 204
+        office.put_survey(survey)
+      }
+    }
+  }
 }

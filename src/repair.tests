@@ -1,7 +1,7 @@
 import json
 import random
 import ./samples { answers_of, business, business_json }
-import ./worlds
+import ./worlds { with_values_of }
 
 fn repairer_with(donors: [Str], survey: Survey = business()) -> Repairer {
   var repairer = Repairer(survey)
@@ -66,12 +66,6 @@ test "where two sets of fields tie, the donor decides" {
 test "a search that runs out of steps proposes nothing" {
   var repairer = repairer_with(["fishing one few low north"])
   expect repairer.outcome(no_boats, steps: 5) == "too hard"
-}
-
-fn with_values_of(answers: Answers, donor: Answers, names: [Name]) -> Answers {
-  var mixed = copy answers
-  for name in names { mixed[name] = donor[name] }
-  mixed
 }
 
 test "findings agree with trying every best set with every donor" (seed: u64) {

@@ -1,7 +1,7 @@
 // Random surveys, and a slow, plain way to repair their forms that the tests compare with.
 import random { Rng }
 import ./checking { Answer, Answers }
-import ./survey { Categories, Conditions, Name, Question, Rule, Survey }
+import ./survey { Categories, Conditions, Name, Question, Rule, Survey, Trust }
 
 // Trust has few levels, so that there are many ties.
 fn random_questions(edit rng: Rng, count: Int) -> Map<Name, Question> {
@@ -24,6 +24,16 @@ pub fn random_survey(edit rng: Rng) -> Survey {
   }
 
   Survey { questions, rules, donor_limit: rng.below(4) }
+}
+
+// Some form can pass this one, and no two sets of its questions have the same total trust.
+pub fn survey_without_ties(edit rng: Rng) -> Survey {
+  loop {
+    var survey = random_survey(edit rng), trusts: List<Trust> = [1, 2, 4, 8, 16]
+    rng.shuffle(edit trusts)
+    for at, name in survey.questions.keys() { survey.questions[name].trust = trusts[at] }
+    if not all_clean_answers(survey).is_empty() { return survey }
+  }
 }
 
 // Has 60 rules on 9 questions, so that a random form breaks many that overlap. The rules are drawn
@@ -117,6 +127,12 @@ pub fn all_clean_answers(survey: Survey) -> List<Answers> {
 
 pub fn differences(survey: Survey, a: Answers, b: Answers) -> List<Name> {
   survey.questions.keys().filter(name => a.get(name) != b.get(name))
+}
+
+pub fn with_values_of(answers: Answers, donor: Answers, names: [Name]) -> Answers {
+  var mixed = copy answers
+  for name in names { mixed[name] = donor[name] }
+  mixed
 }
 
 // Sets compare by how many fields they have, and then by their total trust.
