@@ -8,11 +8,30 @@ pub data Field { name: Name, trust: Trust, values: Map<Name, Size> }
 
 pub data Term { field: Size, values: BitSet }
 
-// A combination that isn't allowed: every term's field has one of that term's values. No two of its
-// terms have the same field.
+// A combination that isn't allowed: every term's field has one of that term's values.
 pub data Conflict { terms: List<Term> }
 
-pub data Model { fields: List<Field>, conflicts: List<Conflict> }
+// A value for each field.
+pub type Choice = List<Size>
+
+pub spec fn Term.is_met_by(self, choice: Choice) -> Bool {
+  @field < choice.size and @values.has(choice[@field])
+}
+
+pub spec fn Conflict.is_avoided_by(self, choice: Choice) -> Bool {
+  any term in @terms { not term.is_met_by(choice) }
+}
+
+// No two of a conflict's terms have the same field.
+pub spec fn are_well_formed(conflicts: [Conflict], field_count: Int) -> Bool {
+  every conflict in conflicts {
+    conflict.terms.all_distinct(term => term.field)
+      and every term in conflict.terms { term.field < field_count }
+  }
+}
+
+pub type Model { pub readonly fields: List<Field>, pub readonly conflicts: List<Conflict> }
+  claim are_well_formed(@conflicts, @fields.size)
 
 // The survey mustn't have a mistake.
 pub fn of(survey: Survey) -> Model {
@@ -26,7 +45,14 @@ pub fn of(survey: Survey) -> Model {
   model
 }
 
+spec fn are_positions(found: Map<Name, Size>, names: [Name]) -> Bool {
+  (every name in names { found.has(name) })
+    and every name, at in found { at < names.size and names[at] == name }
+}
+
 fn positions(names: [Name]) -> Map<Name, Size> {
+  claim are_positions(result, names)
+
   var found = Map<Name, Size>()
   for at, name in names { found[name] = at }
   found
@@ -34,8 +60,15 @@ fn positions(names: [Name]) -> Map<Name, Size> {
 
 // A rule has a conflict for each question in its `then`: `when` is met, and that question isn't.
 fn Model.add_rule(edit self, rule: Rule, field_numbers: Map<Name, Size>) {
+  proved require are_positions(field_numbers, @fields.map(field => field.name))
+  claim identical(@fields, old @fields)
+
   when = rule.when.map((name, categories) => @term(field_numbers[name], categories))
+  prove when.all_distinct(term => term.field)
+  prove every term in when { term.field < @fields.size }
   for name, categories in rule.then {
+    invariant identical(@fields, old @fields) and are_well_formed(@conflicts, @fields.size)
+
     Term { field, values: allowed } = @term(field_numbers[name], categories)
     var terms = copy when
     if edit terms.first_where(term => term.field == field) is some(shared_term) {
@@ -44,6 +77,8 @@ fn Model.add_rule(edit self, rule: Rule, field_numbers: Map<Name, Size>) {
       terms.push(Term { field, values: allowed.complement(@fields[field].values.size) })
     }
 
+    prove terms.all_distinct(term => term.field)
+    prove every term in terms { term.field < @fields.size }
     @conflicts.push(Conflict { terms })
   }
 }

@@ -77,6 +77,8 @@ pub fn Repairer.repair(
 }
 
 fn Repairer.find(edit self, given: [Size?], confirmed: Set<Name>, edit budget: Budget) -> Finding {
+  proved require given.size == @model.fields.size
+
   is_fixed = @model.fields.map(field => confirmed.has(field.name))
   any_value = options(given, is_fixed, field => @model.fields[field].all_values())
   smallest = search.cheapest(@model, given, any_value, edit budget) else return :impossible

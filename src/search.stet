@@ -3,8 +3,10 @@
 // Each field has a set of options. It keeps its given value while that's among them, and otherwise
 // it's changed, and tries its first option. If the values that this gives have a conflict, one of
 // that conflict's fields has to leave its term, so the search tries each in turn.
+part search_proofs
+
 import bitset { BitSet }
-import ./model { Conflict, Model, Term }
+import ./model { Choice, Conflict, Model, Term, are_well_formed }
 
 // The problem is NP-hard, so a search is given a number of steps. Each is about one look at a term.
 pub data Budget { steps_left: Int }
@@ -21,6 +23,34 @@ const cost_of_any_change = 1_000_000
 
 pub data Repair { fields: List<Size>, cost: Int }
 
+pub spec fn is_solution(conflicts: [Conflict], options: [BitSet], choice: Choice) -> Bool {
+  is_among(options, choice) and every conflict in conflicts { conflict.is_avoided_by(choice) }
+}
+
+pub spec fn is_among(options: [BitSet], choice: Choice) -> Bool {
+  choice.size == options.size
+    and every field in 0..options.size { options[field].has(choice[field]) }
+}
+
+pub spec fn cost_of(costs: [Int], given: [Size?], choice: Choice) -> Int {
+  range_list(0, costs.size)
+    .sum(field => if is_changed(given, choice, field) { costs.get(field) else 0 } else { 0 })
+}
+
+pub spec fn is_changed(given: [Size?], choice: Choice, field: Int) -> Bool {
+  0 <= field < given.size and field < choice.size and given[field] != choice[field]
+}
+
+pub spec fn Repair.is_priced_by(self, costs: [Int]) -> Bool {
+  @fields.all_distinct(field => field)
+    and (every field in @fields { field < costs.size })
+    and @cost == @fields.sum(field => costs.get(field) else 0)
+}
+
+pub fn costs_in(model: Model) -> List<Int> {
+  model.fields.map(field => cost_of_any_change + field.trust)
+}
+
 // Returns the cheapest fields to change so that each has one of its options and there's no
 // conflict, or none if that can't be done for `max_cost`.
 pub fn cheapest(
@@ -30,9 +60,23 @@ pub fn cheapest(
   edit budget: Budget,
   max_cost: Int = Int.max_value(),
 ) -> Repair? {
+  proved require are_well_formed(model.conflicts, model.fields.size)
+  proved require given.size == model.fields.size and options.size == given.size
+  claim if succeeds and result is some(repair) {
+    repair.cost <= max_cost and repair.is_priced_by(costs_in(model))
+  }
+
+  claim if succeeds {
+    every choice: Choice {
+      if is_solution(model.conflicts, old options, choice)
+          and cost_of(costs_in(model), given, choice) <= max_cost {
+        result is some(repair) and repair.cost <= cost_of(costs_in(model), given, choice)
+      }
+    }
+  }
+
   if options.any(values => values.is_empty()) { return none }
-  costs = model.fields.map(field => cost_of_any_change + field.trust)
-  var search = Search { conflicts: model.conflicts[..], given, costs, max_cost }
+  var search = Search { conflicts: model.conflicts[..], given, costs: costs_in(model), max_cost }
   search.explore(options, List.filled_by(model.conflicts.size, at => Size(at)), edit budget)
   search.best
 }
@@ -53,6 +97,19 @@ fn Search.explore(
   take live: List<Size>,
   edit budget: Budget,
 ) {
+  proved require @suits(options)
+  claim identical(@conflicts, old @conflicts)
+    and identical(@given, old @given)
+    and identical(@costs, old @costs)
+  claim @improves_on(old @best, old @max_cost)
+  claim if succeeds {
+    every choice: Choice {
+      if is_solution(@conflicts, old options, choice) {
+        @max_cost < cost_of(@costs, @given, choice)
+      }
+    }
+  }
+
   if not @propagate(edit options, edit live, edit budget) { return }
 
   values = List.filled_by(options.size, field => @value_to_try(field, options[field]))
@@ -61,7 +118,24 @@ fn Search.explore(
     .filter(field => @given[field] != values[field])
   cost = changed.sum(field => @costs[field])
   clashes = @clashes(options, values, live)
-  if cost + @least_further_cost(clashes) > @max_cost { return }
+  further = @least_further_cost(clashes, proof_only(values))
+  prove is_among(options, values)
+  prove changed.all_distinct(field => field)
+  prove cost == changed.sum(field => @costs.get(field) else 0)
+  prove cost == cost_of(@costs, @given, values)
+  prove every choice: Choice {
+    if is_solution(@conflicts, options, choice) {
+      cost + further <= cost_of(@costs, @given, choice)
+    }
+  } by {
+    prove every clash in clashes { @is_settled(clash, values, choice) } by {
+      clash_is_settled(self, options, values, clash, choice)
+    }
+
+    costs_add_up(self, options, values, choice)
+  }
+
+  if cost + further > @max_cost { return }
 
   // Settling first what has to cost something raises the bound soonest.
   clash = clashes.min_by(each => (each.may_be_free, each.exits.size)) else {
@@ -77,7 +151,33 @@ fn Search.explore(
     for exit in each.exits { clash_counts[exit.field] += 1 }
   }
 
-  for exit in clash.exits.sorted_by(each => each.cost / clash_counts[each.field]) {
+  exits = clash.exits.sorted_by(each => each.cost / clash_counts[each.field])
+  prove @is_clash(options, values, clash)
+  prove every exit in clash.exits {
+    any other in exits { other.term == exit.term }
+  }
+
+  spec terms = @conflicts[clash.conflict].terms
+  prove every exit in exits { exit.term < terms.size }
+  prove every choice: Choice {
+    if is_solution(@conflicts, options, choice) {
+      any exit in exits { not terms[exit.term].is_met_by(choice) }
+    }
+  }
+
+  for at, exit in exits {
+    invariant @suits(options)
+    invariant identical(@conflicts, old @conflicts)
+      and identical(@given, old @given)
+      and identical(@costs, old @costs)
+    invariant @improves_on(old @best, old @max_cost)
+    invariant every choice: Choice {
+      if is_solution(@conflicts, old options, choice)
+          and cost_of(@costs, @given, choice) <= @max_cost {
+        is_among(options, choice) and every i in 0..at { terms[exits[i].term].is_met_by(choice) }
+      }
+    }
+
     term = @conflicts[clash.conflict].terms[exit.term]
     var narrowed = copy options
     narrowed[term.field].remove_all(term.values)
@@ -96,10 +196,27 @@ fn Search.propagate(
   edit live: List<Size>,
   edit budget: Budget,
 ) -> Bool {
+  claim options.size == (old options).size
+  claim if succeeds {
+    every choice: Choice {
+      if is_solution(@conflicts, old options, choice) { result and is_among(options, choice) }
+    }
+  }
+
   loop {
+    invariant options.size == (old options).size
+    invariant every choice: Choice {
+      if is_solution(@conflicts, old options, choice) { is_among(options, choice) }
+    }
+
     budget.spend(options.size)
     var still_live = List<Size>(), has_narrowed = false
     for at in live {
+      invariant options.size == (old options).size
+      invariant every choice: Choice {
+        if is_solution(@conflicts, old options, choice) { is_among(options, choice) }
+      }
+
       terms = @conflicts[at].terms
       budget.spend(terms.size)
       if terms.any(term => not term.values.has_any(options[term.field])) { continue }
@@ -132,12 +249,23 @@ data Clash { conflict: Size, exits: List<Exit>, may_be_free: Bool }
 data Exit { term: Size, field: Size, cost: Int }
 
 fn Search.clashes(self, options: [BitSet], values: [Size], live: [Size]) -> List<Clash> {
+  proved require @suits(options) and values.size == options.size
+  claim every clash in result { @is_clash(options, values, clash) }
+
   live.filter_map(conflict => {
     terms = @conflicts[conflict].terms
     if not terms.all(term => term.values.has(values[term.field])) { return none }
 
     var exits = List<Exit>()
     for at, term in terms {
+      invariant every exit in exits { exit.term < at and @is_exit(terms, values, exit) }
+      invariant exits.all_distinct(exit => exit.field)
+      invariant every i in 0..at {
+        if may_leave(terms[i], options) {
+          any exit in exits { exit.term == i }
+        }
+      }
+
       if not can_leave(term, options) { continue }
       field = term.field
       cost = if @given[field] == values[field] { @costs[field] } else { 0 }
@@ -150,15 +278,57 @@ fn Search.clashes(self, options: [BitSet], values: [Size], live: [Size]) -> List
 
 // Each clash needs one of its exits. One change may settle several clashes, so what a clash is
 // charged is taken off all of its exits, and no field's cost is counted twice.
-fn Search.least_further_cost(self, clashes: [Clash]) -> Int {
+fn Search.least_further_cost(self, clashes: [Clash], values: ProofOnly<List<Size>>) -> Int {
+  proved require every cost in @costs { cost > 0 }
+  proved require every clash in clashes { clash.exits.all_distinct(exit => exit.field) }
+  claim result >= 0
+  claim every choice: Choice {
+    if every clash in clashes { @is_settled(clash, values, choice) } {
+      result <= further_cost(@costs, @given, values, choice)
+    }
+  }
+
   var uncharged = copy @costs, total = 0
   for clash in clashes {
+    invariant total >= 0 and uncharged.size == @costs.size and every cost in uncharged { cost >= 0 }
+    invariant every choice: Choice {
+      if every each in clashes { @is_settled(each, values, choice) } {
+        total + further_cost(uncharged, @given, values, choice)
+          <= further_cost(@costs, @given, values, choice)
+      }
+    }
+
     if clash.may_be_free { continue }
     charge = clash.exits.map(exit => uncharged[exit.field]).min()
       else panic("a live conflict has two exits")
-    for exit in clash.exits { uncharged[exit.field] -= charge }
+    spec before = uncharged
+    prove every exit in clash.exits { exit.field < before.size and charge <= before[exit.field] }
+    for at, exit in clash.exits {
+      invariant uncharged.size == before.size
+      invariant every field in 0..before.size { 0 <= uncharged[field] <= before[field] }
+      invariant every i in 0..clash.exits.size {
+        uncharged[clash.exits[i].field]
+          == before[clash.exits[i].field] - if i < at { charge } else { 0 }
+      }
+
+      uncharged[exit.field] -= charge
+    }
+
+    prove every choice: Choice {
+      if @is_settled(clash, values, choice) {
+        further_cost(uncharged, @given, values, choice) + charge
+          <= further_cost(before, @given, values, choice)
+      }
+    } by {
+      if clash.exits.first_where(exit => is_further(@given, values, choice, exit.field))
+          is some(exit) {
+        charge_is_covered(before, uncharged, @given, values, choice, exit.field)
+      }
+    }
+
     total += charge
   }
 
+  prove every choice: Choice { further_cost(uncharged, @given, values, choice) >= 0 }
   total
 }
