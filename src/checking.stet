@@ -11,13 +11,14 @@ pub type Answers = Map<Name, Answer>
 pub spec fn passes(survey: Survey, answers: Answers) -> Bool {
   (every name, question in survey.questions {
     answers.get(name) is some(answer) and question.categories.has(answer)
-  })
-    and every _, rule in survey.rules {
-      if all_hold(rule.when, answers) { all_hold(rule.then, answers) }
-    }
+  }) and every _, rule in survey.rules { obeys(answers, rule) }
 }
 
-spec fn all_hold(conditions: Conditions, answers: Answers) -> Bool {
+pub spec fn obeys(answers: Answers, rule: Rule) -> Bool {
+  if all_hold(rule.when, answers) { all_hold(rule.then, answers) }
+}
+
+pub spec fn all_hold(conditions: Conditions, answers: Answers) -> Bool {
   every name, categories in conditions {
     answers.get(name) is some(answer) and categories.has(answer)
   }

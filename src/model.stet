@@ -33,15 +33,61 @@ pub spec fn are_well_formed(conflicts: [Conflict], field_count: Int) -> Bool {
 pub type Model { pub readonly fields: List<Field>, pub readonly conflicts: List<Conflict> }
   claim are_well_formed(@conflicts, @fields.size)
 
+// It has a field for each question, and no form that passes has one of its conflicts. So a search
+// that avoids the conflicts misses no way to pass.
+pub spec fn Model.describes(self, survey: Survey) -> Bool {
+  are_questions_of(@fields, survey) and every answers: Answers {
+    if checking.passes(survey, answers) { @allows(answers) }
+  }
+}
+
+pub spec fn are_questions_of(fields: [Field], survey: Survey) -> Bool {
+  fields.size == survey.questions.size
+    and fields.all_distinct(field => field.name)
+    and every field in fields {
+      survey.questions.get(field.name) is some(question)
+        and field.trust == question.trust
+        and field.values.size == question.categories.size
+        and are_positions(field.values, question.categories.keys())
+    }
+}
+
+pub spec fn Model.allows(self, answers: Answers) -> Bool {
+  every choice: Choice {
+    if stands_for(@fields, choice, answers) {
+      every conflict in @conflicts { conflict.is_avoided_by(choice) }
+    }
+  }
+}
+
+pub spec fn stands_for(fields: [Field], choice: Choice, answers: Answers) -> Bool {
+  choice.size == fields.size
+    and every at in 0..fields.size { fields[at].value_in(answers) == choice[at] }
+}
+
+pub spec fn Field.value_in(self, answers: Answers) -> Size? { @values.get(try answers.get(@name)) }
+
 // The survey mustn't have a mistake.
 pub fn of(survey: Survey) -> Model {
+  claim result.describes(survey)
+
   fields = survey.questions.map((name, question) => {
     Field { name, trust: question.trust, values: positions(question.categories.keys()) }
   })
 
   var model = Model { fields, conflicts: [] }
   field_numbers = positions(survey.questions.keys())
-  for _, rule in survey.rules { model.add_rule(rule, field_numbers) }
+  spec coded = model.fields
+  prove are_questions_of(coded, survey)
+  for _, rule in survey.rules {
+    invariant identical(model.fields, coded)
+    invariant every answers: Answers {
+      if checking.passes(survey, answers) { model.allows(answers) }
+    }
+
+    model.add_rule(rule, field_numbers, proof_only(survey))
+  }
+
   model
 }
 
@@ -52,6 +98,7 @@ spec fn are_positions(found: Map<Name, Size>, names: [Name]) -> Bool {
 
 fn positions(names: [Name]) -> Map<Name, Size> {
   claim are_positions(result, names)
+  claim if names.all_distinct(name => name) { result.size == names.size }
 
   var found = Map<Name, Size>()
   for at, name in names { found[name] = at }
@@ -59,14 +106,35 @@ fn positions(names: [Name]) -> Map<Name, Size> {
 }
 
 // A rule has a conflict for each question in its `then`: `when` is met, and that question isn't.
-fn Model.add_rule(edit self, rule: Rule, field_numbers: Map<Name, Size>) {
+fn Model.add_rule(
+  edit self,
+  rule: Rule,
+  field_numbers: Map<Name, Size>,
+  survey: ProofOnly<Survey>,
+) {
+  proved require are_questions_of(@fields, survey)
   proved require are_positions(field_numbers, @fields.map(field => field.name))
   claim identical(@fields, old @fields)
+  claim every answers: Answers {
+    if (old self).allows(answers) and checking.obeys(answers, rule) { @allows(answers) }
+  }
 
   when = rule.when.map((name, categories) => @term(field_numbers[name], categories))
   prove when.all_distinct(term => term.field)
   prove every term in when { term.field < @fields.size }
+  prove every answers: Answers {
+    every choice: Choice {
+      if stands_for(@fields, choice, answers) and every term in when { term.is_met_by(choice) } {
+        checking.all_hold(rule.when, answers)
+      }
+    }
+  }
+
   for name, categories in rule.then {
+    invariant every answers: Answers {
+      if (old self).allows(answers) and checking.obeys(answers, rule) { @allows(answers) }
+    }
+
     invariant identical(@fields, old @fields) and are_well_formed(@conflicts, @fields.size)
 
     Term { field, values: allowed } = @term(field_numbers[name], categories)
@@ -79,16 +147,35 @@ fn Model.add_rule(edit self, rule: Rule, field_numbers: Map<Name, Size>) {
 
     prove terms.all_distinct(term => term.field)
     prove every term in terms { term.field < @fields.size }
+    prove every answers: Answers {
+      every choice: Choice {
+        if stands_for(@fields, choice, answers) and every term in terms { term.is_met_by(choice) } {
+          (every term in when { term.is_met_by(choice) }) and not allowed.has(choice[field])
+        }
+      }
+    }
+
     @conflicts.push(Conflict { terms })
   }
 }
 
 fn Model.term(self, field: Size, categories: Categories) -> Term {
+  claim result.field == field and field < @fields.size
+  claim every value: Int {
+    result.values.has(value)
+      == any name in categories { @fields[field].values.get(name) is some(at) and at == value }
+  }
+
+  claim every name in categories { @fields[field].values.has(name) }
+
   Term { field, values: BitSet.of(categories.map(name => @fields[field].values[name])) }
 }
 
 // Returns each field's value, or none if it's blank or none of the question's categories.
 pub fn Model.values_of(self, answers: Answers) -> List<Size?> {
+  claim result.size == @fields.size
+  claim every at in 0..result.size { result[at] == @fields[at].value_in(answers) }
+
   @fields.map(field => field.values.get(try answers.get(field.name)))
 }
 
