@@ -1,7 +1,7 @@
 // A survey in numbers, for the search. A field is a question's position in the survey, and a value
 // is a category's position in its question.
 import bitset { BitSet }
-import ./checking { Answer, Answers }
+import ./checking { Answers }
 import ./survey { Categories, Name, Rule, Survey, Trust }
 
 pub data Field { name: Name, trust: Trust, values: Map<Name, Size> }
@@ -181,7 +181,23 @@ pub fn Model.values_of(self, answers: Answers) -> List<Size?> {
 
 pub fn Field.all_values(self) -> BitSet { BitSet.new().complement(@values.size) }
 
-// Returns the names of a field's question and of a value's category.
-pub fn Model.answer(self, field: Size, value: Size) -> (Name, Answer) {
-  (@fields[field].name, @fields[field].values.keys()[value])
+// Returns what `choice` has for these fields, by the names of their questions and categories.
+pub fn Model.answers(self, fields: [Size], choice: Choice) -> Answers {
+  proved require fields.all_distinct(field => field) and @fields.all_distinct(field => field.name)
+  claim result.size == fields.size
+  claim every i in 0..fields.size {
+    fields[i] < @fields.size and result.keys()[i] == @fields[fields[i]].name
+  }
+
+  var answers: Answers = Map()
+  for done, field in fields {
+    invariant answers.size == done
+    invariant every i in 0..done {
+      fields[i] < @fields.size and answers.keys()[i] == @fields[fields[i]].name
+    }
+
+    answers[@fields[field].name] = @fields[field].values.keys()[choice[field]]
+  }
+
+  answers
 }

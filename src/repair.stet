@@ -1,8 +1,14 @@
 // Choosing a form's correction: first the fields to change, and then the donor of their values.
+part repair_proofs
+
 import bitset { BitSet }
 import ./checking { Answers }
-import ./model { Model }
-import ./search { Budget, OutOfSteps }
+import ./model { Choice, Model, are_questions_of, stands_for }
+import ./search {
+  Budget, OutOfSteps, Repair, cost_of, cost_of_any_change, costs_in, is_among, is_changed,
+  is_solution,
+}
+import ./smallest { has_no_repair, is_no_worse, is_repair, is_unbeaten, total_trust, trust_in }
 import ./survey { DonorLimit, Name, Survey }
 
 // This is a second or two of work.
@@ -10,8 +16,20 @@ pub const steps_per_form = 100_000_000
 
 // Returns true if the search shows that no form at all could pass these rules.
 pub fn is_contradictory(survey: Survey) -> Bool {
+  claim if result {
+    every answers: Answers { not checking.passes(survey, answers) }
+  }
+
   var repairer = Repairer(survey), budget = Budget { steps_left: steps_per_form }
-  repairer.repair(Map(), Set(), edit budget) is :impossible
+  blank: Answers = Map()
+  nothing_confirmed = Set<Name>()
+  prove every answers: Answers {
+    if checking.passes(survey, answers) {
+      is_repair(survey, blank, nothing_confirmed, answers.keys(), answers)
+    }
+  }
+
+  repairer.repair(blank, nothing_confirmed, edit budget) is :impossible
 }
 
 // `changes` has the new answer for each field that's changed, all from the form `donor`.
@@ -43,6 +61,21 @@ pub type Finding =
   | impossible            // Nothing passes every rule and leaves the confirmed fields alone.
   | too_hard              // The search ran out of steps.
 
+// The search missed no smaller repair, and none at all if it says that there's none.
+pub spec fn Finding.is_smallest(
+  self,
+  survey: Survey,
+  answers: Answers,
+  confirmed: Set<Name>,
+) -> Bool {
+  match self {
+    :proposed(correction) => is_unbeaten(survey, answers, confirmed, correction.changes.keys())
+    :no_donor(names) => is_unbeaten(survey, answers, confirmed, names)
+    :impossible => has_no_repair(survey, answers, confirmed)
+    :too_hard => true
+  }
+}
+
 pub fn Finding.fields_to_change(self) -> List<Name>? {
   match self {
     :proposed(correction) => correction.changes.keys()
@@ -54,10 +87,19 @@ pub fn Finding.fields_to_change(self) -> List<Name>? {
 data Donor { id: Name, values: List<Size>, loans: Int }
 
 // A survey's rules, and its clean forms.
-pub type Repairer { model: Model, donor_limit: DonorLimit, donors: List<Donor> = [] }
+pub type Repairer {
+  pub readonly survey: ProofOnly<Survey>,
+  model: Model,
+  donor_limit: DonorLimit,
+  donors: List<Donor> = [],
+}
+  claim @model.describes(@survey)
+  claim every method { identical(@survey, old @survey) }
 
 pub fn Repairer.new(survey: Survey) -> Repairer {
-  Repairer { model: model.of(survey), donor_limit: survey.donor_limit }
+  claim identical(result.survey, survey)
+
+  Repairer { survey: proof_only(survey), model: model.of(survey), donor_limit: survey.donor_limit }
 }
 
 // The answers have to be clean. `loans` is how many corrections already borrow from them.
@@ -73,15 +115,36 @@ pub fn Repairer.repair(
   confirmed: Set<Name>,
   edit budget: Budget,
 ) -> Finding {
-  @find(@model.values_of(answers), confirmed, edit budget) catch OutOfSteps(_) { :too_hard }
+  claim result.is_smallest(@survey, answers, confirmed)
+
+  @find(answers, confirmed, edit budget) catch OutOfSteps(_) { :too_hard }
 }
 
-fn Repairer.find(edit self, given: [Size?], confirmed: Set<Name>, edit budget: Budget) -> Finding {
-  proved require given.size == @model.fields.size
+fn Repairer.find(
+  edit self,
+  answers: Answers,
+  confirmed: Set<Name>,
+  edit budget: Budget,
+) -> Finding {
+  claim if succeeds { result.is_smallest(@survey, answers, confirmed) }
 
+  given = @model.values_of(answers)
   is_fixed = @model.fields.map(field => confirmed.has(field.name))
   any_value = options(given, is_fixed, field => @model.fields[field].all_values())
-  smallest = search.cheapest(@model, given, any_value, edit budget) else return :impossible
+  spec all_options = any_value
+  prove are_all_options(@model, answers, confirmed, given, all_options)
+  found = search.cheapest(@model, given, any_value, edit budget)
+  prove every changed: List<Name> {
+    every corrected: Answers {
+      if is_repair(@survey, answers, confirmed, changed, corrected) {
+        found is some(repair) and repair.cost <= total_price(@survey, changed)
+      }
+    }
+  } by {
+    repair_is_solution(@survey, @model, answers, confirmed, given, all_options, changed, corrected)
+  }
+
+  cheapest = found else return :impossible
 
   // Several sets of fields may tie, and a donor may suit just one of them. So each donor gets a
   // search of its own, which has only that donor's values to choose from.
@@ -89,14 +152,17 @@ fn Repairer.find(edit self, given: [Size?], confirmed: Set<Name>, edit budget: B
     edit donor = @donors[at]
     borrowed = options(given, is_fixed, field => BitSet.of([donor.values[field]]))
     repair =
-      search.cheapest(@model, given, borrowed, edit budget, max_cost: smallest.cost) else continue
+      search.cheapest(@model, given, borrowed, edit budget, max_cost: cheapest.cost) else continue
 
     donor.loans += 1
-    changes = Map.of(repair.fields, field => @model.answer(field, donor.values[field]))
+    changes = @model.answers(repair.fields, donor.values)
+    proof cheapest_is_unbeaten(@survey, @model, answers, confirmed, repair, changes.keys())
     return :proposed(Correction { donor: donor.id, changes })
   }
 
-  :no_donor(smallest.fields.map(field => @model.fields[field].name))
+  names = cheapest.fields.map(field => @model.fields[field].name)
+  proof cheapest_is_unbeaten(@survey, @model, answers, confirmed, cheapest, names)
+  :no_donor(names)
 }
 
 // Each field may keep its given value. Unless it's fixed, it may also take one of its `others`.

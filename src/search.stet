@@ -18,8 +18,8 @@ pub fn Budget.spend(edit self, steps: Size) {
 }
 
 // This is more than the trust of all of a survey's questions together. So fewer fields always cost
-// less, and trust only decides among sets of the same size.
-const cost_of_any_change = 1_000_000
+// less, and trust only decides among sets of the same size. `cheaper_is_no_worse` proves that.
+pub const cost_of_any_change = 1_000_000
 
 pub data Repair { fields: List<Size>, cost: Int }
 

@@ -1,0 +1,140 @@
+// Why the cheapest repair in the search's numbers is the smallest in the survey's terms.
+part of repair
+
+spec fn price(survey: Survey, name: Name) -> Int { cost_of_any_change + trust_in(survey, name) }
+
+spec fn total_price(survey: Survey, names: [Name]) -> Int { names.sum(name => price(survey, name)) }
+
+proof fn price_is_count_and_trust(survey: Survey, names: [Name]) {
+  claim total_price(survey, names) == cost_of_any_change * names.size + total_trust(survey, names)
+  claim 0 <= total_trust(survey, names) <= 1_000 * names.size
+}
+
+// This fails if `cost_of_any_change` is too low to outweigh a whole survey's trust.
+proof fn cheaper_is_no_worse(survey: Survey, names: [Name], others: [Name]) {
+  require names.size <= survey.questions.size
+  require total_price(survey, names) <= total_price(survey, others)
+  claim is_no_worse(survey, names, others)
+
+  price_is_count_and_trust(survey, names)
+  price_is_count_and_trust(survey, others)
+}
+
+spec fn choice_for(model: Model, answers: Answers) -> Choice {
+  model.fields.map(field => field.value_in(answers) else 0)
+}
+
+// What the search costs the first `count` fields at is at most the price of a list that has them.
+proof fn cost_is_within_price(
+  survey: Survey,
+  model: Model,
+  given: [Size?],
+  choice: Choice,
+  names: [Name],
+  count: Int,
+) {
+  require are_questions_of(model.fields, survey), 0 <= count <= model.fields.size
+  require every at in 0..count {
+    if is_changed(given, choice, at) { names.has(model.fields[at].name) }
+  }
+
+  decreases count
+  claim cost_of(costs_in(model)[..count], given, choice) <= total_price(survey, names)
+
+  price_is_count_and_trust(survey, names)
+  if count == 0 { return }
+  last = count - 1
+  name = model.fields[last].name
+  prove costs_in(model)[last] == price(survey, name)
+  prove cost_of(costs_in(model)[..count], given, choice)
+    == cost_of(costs_in(model)[..last], given, choice)
+      + if is_changed(given, choice, last) { price(survey, name) } else { 0 }
+  if names.find(name) is some(at) {
+    cost_is_within_price(survey, model, given, choice, names.without(at), last)
+    sum_without(names, at, each => price(survey, each))
+  } else {
+    cost_is_within_price(survey, model, given, choice, names, last)
+  }
+}
+
+// Each field may keep its given value, and may take any other unless it's confirmed.
+spec fn are_all_options(
+  model: Model,
+  answers: Answers,
+  confirmed: Set<Name>,
+  given: [Size?],
+  options: [BitSet],
+) -> Bool {
+  given.size == model.fields.size and options.size == given.size and every at in 0..given.size {
+    given[at] == model.fields[at].value_in(answers)
+      and (if given[at] is some(value) { options[at].has(value) })
+      and (confirmed.has(model.fields[at].name)
+        or every value in 0..model.fields[at].values.size { options[at].has(value) })
+  }
+}
+
+proof fn repair_is_solution(
+  survey: Survey,
+  model: Model,
+  answers: Answers,
+  confirmed: Set<Name>,
+  given: [Size?],
+  options: [BitSet],
+  changed: List<Name>,
+  corrected: Answers,
+) {
+  require model.describes(survey), are_all_options(model, answers, confirmed, given, options)
+  require is_repair(survey, answers, confirmed, changed, corrected)
+  claim is_solution(model.conflicts, options, choice_for(model, corrected))
+  claim cost_of(costs_in(model), given, choice_for(model, corrected))
+    <= total_price(survey, changed)
+  claim cost_of(costs_in(model), given, choice_for(model, corrected)) <= Int.max_value()
+
+  choice = choice_for(model, corrected)
+  prove every at in 0..model.fields.size {
+    model.fields[at].value_in(corrected) is some(value) and value < model.fields[at].values.size
+  }
+
+  prove stands_for(model.fields, choice, corrected)
+  prove model.allows(corrected)
+  prove is_among(options, choice)
+  cost_is_within_price(survey, model, given, choice, changed, model.fields.size)
+  price_is_count_and_trust(survey, changed)
+}
+
+spec fn costs_at_least(survey: Survey, answers: Answers, confirmed: Set<Name>, cost: Int) -> Bool {
+  every changed: List<Name> {
+    every corrected: Answers {
+      if is_repair(survey, answers, confirmed, changed, corrected) {
+        cost <= total_price(survey, changed)
+      }
+    }
+  }
+}
+
+proof fn cheapest_is_unbeaten(
+  survey: Survey,
+  model: Model,
+  answers: Answers,
+  confirmed: Set<Name>,
+  repair: Repair,
+  names: [Name],
+) {
+  require are_questions_of(model.fields, survey), repair.is_priced_by(costs_in(model))
+  require names.size == repair.fields.size,
+    every i in 0..names.size { names[i] == model.fields[repair.fields[i]].name }
+  require costs_at_least(survey, answers, confirmed, repair.cost)
+  claim is_unbeaten(survey, answers, confirmed, names)
+
+  pigeonhole_in_range(repair.fields, field => field, 0, model.fields.size)
+  prove every i in 0..names.size {
+    price(survey, names[i]) == (costs_in(model).get(repair.fields[i]) else 0)
+  }
+
+  prove total_price(survey, names) == repair.cost
+  prove every changed: List<Name> {
+    if repair.cost <= total_price(survey, changed) { is_no_worse(survey, names, changed) }
+  } by {
+    cheaper_is_no_worse(survey, names, changed)
+  }
+}
