@@ -63,3 +63,25 @@ pub proof fn only_answers_matter(survey: Survey, a: Answers, b: Answers) {
   require every name: Name { a.get(name) == b.get(name) }
   claim passes(survey, a) == passes(survey, b)
 }
+
+pub proof fn order_is_ignored(a: Survey, b: Survey, answers: Answers) {
+  require a == b, passes(a, answers)
+  claim passes(b, answers)
+
+  prove every name, rule in b.rules { obeys(answers, rule) } by {
+    prove a.rules.has(name)
+    if a.rules.get(name) is some(same) {
+      prove same == rule and obeys(answers, same)
+      equal_conditions_agree(same.when, rule.when, answers)
+      equal_conditions_agree(same.then, rule.then, answers)
+    }
+  }
+}
+
+proof fn equal_conditions_agree(a: Conditions, b: Conditions, answers: Answers) {
+  require a == b
+  claim all_hold(a, answers) == all_hold(b, answers)
+
+  prove every name, categories in a { b.get(name) is some(same) and categories == same }
+  prove every name, categories in b { a.get(name) is some(same) and same == categories }
+}

@@ -6,15 +6,19 @@ pub spec fn State.may_follow(self, earlier: State) -> Bool {
   @keeps_forms_of(earlier) and if earlier.keeps_promises() { @keeps_promises() }
 }
 
-// Every correction is good under the survey as it now stands, and no donor is over the limit.
+// Under the survey and the confirmations as they now stand, every finding is the smallest and every
+// correction is good. No donor is over the limit.
 pub spec fn State.keeps_promises(self) -> Bool {
-  every key: FormKey {
-    if @findings.row(key) is some(:proposed(correction)) {
-      @is_good(key, correction)
-        and @surveys.row(key.0) is some(survey)
-        and borrowers(@findings, (key.0, correction.donor)) <= survey.donor_limit
+  (every key: FormKey {
+    if @findings.row(key) is some(finding) { @is_smallest(key, finding) }
+  })
+    and every key: FormKey {
+      if @findings.row(key) is some(:proposed(correction)) {
+        @is_good(key, correction)
+          and @surveys.row(key.0) is some(survey)
+          and borrowers(@findings, (key.0, correction.donor)) <= survey.donor_limit
+      }
     }
-  }
 }
 
 // This counts the rows themselves, so it doesn't rest on the index that the code asks. The store
@@ -25,6 +29,12 @@ pub spec fn borrowers(findings: Findings, donor: FormKey) -> Int {
 
 spec fn borrows(key: FormKey, finding: Finding, donor: FormKey) -> Bool {
   key.0 == donor.0 and finding is :proposed(correction) and correction.donor == donor.1
+}
+
+pub spec fn State.is_smallest(self, key: FormKey, finding: Finding) -> Bool {
+  survey = @surveys.row(key.0) else return false
+  form = @forms.row(key) else return false
+  finding.is_smallest(survey.value, form.answers, form.confirmed)
 }
 
 spec fn State.is_good(self, key: FormKey, correction: Correction) -> Bool {

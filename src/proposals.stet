@@ -19,7 +19,17 @@ pub type Selection = one(Name) | page(after: Name?, limit: Int)
 pub data Searched { form_id: Name, form: Form, finding: Finding }
 
 // `has_more` is true if the selection has later forms that need a search.
-pub data Batch { survey_id: Name, survey: Frozen<Survey>, forms: List<Searched>, has_more: Bool }
+pub type Batch {
+  survey_id: Name,
+  survey: Frozen<Survey>,
+  pub readonly forms: List<Searched>,
+  pub readonly has_more: Bool,
+}
+  claim every searched in @forms { searched.is_smallest(@survey.value) }
+
+spec fn Searched.is_smallest(self, survey: Survey) -> Bool {
+  @finding.is_smallest(survey, @form.answers, @form.confirmed)
+}
 
 // What a search rested on has changed since.
 data Stale {}
@@ -52,6 +62,9 @@ fn search_forms(
 
   var repairer = repairer_for(state, survey_id, survey.value)
   for (form_id, form) in waiting {
+    invariant identical(repairer.survey, survey.value)
+    invariant every searched in forms { searched.is_smallest(survey.value) }
+
     if steps >= max_steps or selection is :page(_, limit) and forms.size == limit { break }
     var budget = Budget { steps_left: steps_per_form }
     finding = repairer.repair(form.answers, form.confirmed, edit budget)
@@ -90,6 +103,8 @@ fn waiting_forms(
 }
 
 fn repairer_for(state: State, survey_id: Name, survey: Survey) -> Repairer {
+  claim identical(result.survey, survey)
+
   var repairer = Repairer(survey)
   for row in state.forms.all().under(survey_id) {
     if checking.is_clean(survey, row.value().answers) {
@@ -101,10 +116,21 @@ fn repairer_for(state: State, survey_id: Name, survey: Survey) -> Repairer {
 }
 
 fn save(edit state: State, batch: Batch) {
+  claim state.may_follow(old state)
+
   if state.surveys.get(batch.survey_id) != batch.survey { fail Stale {} }
   for Searched { form_id, form, finding } in batch.forms {
+    invariant state.may_follow(old state) and identical(state.surveys, (old state).surveys)
+
     key = (batch.survey_id, form_id)
     if state.forms.get(key) != form or state.has_correction(key) { fail Stale {} }
+    proof if state.surveys.row(key.0) is some(survey) and state.forms.row(key) is some(stored) {
+      repair.stays_smallest(
+        finding, batch.survey.value, form.answers, form.confirmed, survey.value, stored.answers,
+        stored.confirmed,
+      )
+    }
+
     if not state.record(key, finding) { fail Stale {} }
   }
 }

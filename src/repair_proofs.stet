@@ -138,3 +138,39 @@ proof fn cheapest_is_unbeaten(
     cheaper_is_no_worse(survey, names, changed)
   }
 }
+
+// Neither the order of a survey's or a form's entries nor a further confirmation allows a new
+// repair.
+pub proof fn stays_smallest(
+  finding: Finding,
+  survey: Survey,
+  answers: Answers,
+  confirmed: Set<Name>,
+  later_survey: Survey,
+  later_answers: Answers,
+  later_confirmed: Set<Name>,
+) {
+  require later_survey == survey, later_answers == answers, later_confirmed.has_all(confirmed)
+  claim if finding.is_smallest(survey, answers, confirmed) {
+    finding.is_smallest(later_survey, later_answers, later_confirmed)
+  }
+
+  prove every corrected: Answers {
+    if checking.passes(later_survey, corrected) { checking.passes(survey, corrected) }
+  } by {
+    checking.order_is_ignored(later_survey, survey, corrected)
+  }
+
+  prove every changed: List<Name> {
+    every corrected: Answers {
+      if is_repair(later_survey, later_answers, later_confirmed, changed, corrected) {
+        is_repair(survey, answers, confirmed, changed, corrected)
+      }
+    }
+  }
+
+  prove every name: Name { trust_in(survey, name) == trust_in(later_survey, name) }
+  prove every names: List<Name> {
+    total_trust(survey, names) == total_trust(later_survey, names)
+  }
+}

@@ -106,6 +106,7 @@ pub fn State.add_form(edit self, key: FormKey, take answers: Answers) {
 
 // Returns false, and saves nothing, if the finding's donor has no loans left.
 pub fn State.record(edit self, key: FormKey, take finding: Finding) -> Bool {
+  proved require @is_smallest(key, finding)
   claim @may_follow(old self)
   claim if result {
     identical(@findings.row(key), some(old finding))
@@ -144,6 +145,15 @@ pub fn State.confirm(edit self, key: FormKey, fields: Set<Name>) {
   form.confirmed.add_all(fields)
   still_stands =
     @findings.get(key) is some(:proposed(correction)) and not correction.alters_any(form.confirmed)
+  proof if @findings.row(key) is some(finding)
+      and @surveys.row(key.0) is some(survey)
+      and @forms.row(key) is some(earlier) {
+    repair.stays_smallest(
+      finding, survey.value, earlier.answers, earlier.confirmed, survey.value, form.answers,
+      form.confirmed,
+    )
+  }
+
   if not still_stands { @withdraw(key) }
   @forms.put(key, form)
 }
