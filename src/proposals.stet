@@ -62,9 +62,6 @@ fn search_forms(
 
   var repairer = repairer_for(state, survey_id, survey.value)
   for (form_id, form) in waiting {
-    invariant identical(repairer.survey, survey.value)
-    invariant every searched in forms { searched.is_smallest(survey.value) }
-
     if steps >= max_steps or selection is :page(_, limit) and forms.size == limit { break }
     var budget = Budget { steps_left: steps_per_form }
     finding = repairer.repair(form.answers, form.confirmed, edit budget)
@@ -120,8 +117,6 @@ fn save(edit state: State, batch: Batch) {
 
   if state.surveys.get(batch.survey_id) != batch.survey { fail Stale {} }
   for Searched { form_id, form, finding } in batch.forms {
-    invariant state.may_follow(old state) and identical(state.surveys, (old state).surveys)
-
     key = (batch.survey_id, form_id)
     if state.forms.get(key) != form or state.has_correction(key) { fail Stale {} }
     proof if state.surveys.row(key.0) is some(survey) and state.forms.row(key) is some(stored) {

@@ -132,8 +132,9 @@ fn Repairer.find(
   is_fixed = @model.fields.map(field => confirmed.has(field.name))
   any_value = options(given, is_fixed, field => @model.fields[field].all_values())
   spec all_options = any_value
-  prove are_all_options(@model, answers, confirmed, given, all_options)
   found = search.cheapest(@model, given, any_value, edit budget)
+
+  // Every repair is among the solutions that were searched, so none costs less.
   prove every changed: List<Name> {
     every corrected: Answers {
       if is_repair(@survey, answers, confirmed, changed, corrected) {

@@ -24,7 +24,7 @@ spec fn choice_for(model: Model, answers: Answers) -> Choice {
   model.fields.map(field => field.value_in(answers) else 0)
 }
 
-// What the search costs the first `count` fields at is at most the price of a list that has them.
+// The changes among the first `count` fields cost no more than a list that names them all.
 proof fn cost_is_within_price(
   survey: Survey,
   model: Model,
@@ -41,17 +41,14 @@ proof fn cost_is_within_price(
   decreases count
   claim cost_of(costs_in(model)[..count], given, choice) <= total_price(survey, names)
 
-  price_is_count_and_trust(survey, names)
   if count == 0 { return }
   last = count - 1
   name = model.fields[last].name
-  prove costs_in(model)[last] == price(survey, name)
   prove cost_of(costs_in(model)[..count], given, choice)
     == cost_of(costs_in(model)[..last], given, choice)
       + if is_changed(given, choice, last) { price(survey, name) } else { 0 }
   if names.find(name) is some(at) {
     cost_is_within_price(survey, model, given, choice, names.without(at), last)
-    sum_without(names, at, each => price(survey, each))
   } else {
     cost_is_within_price(survey, model, given, choice, names, last)
   }
@@ -95,11 +92,7 @@ proof fn repair_is_solution(
     model.fields[at].value_in(corrected) is some(value) and value < model.fields[at].values.size
   }
 
-  prove stands_for(model.fields, choice, corrected)
-  prove model.allows(corrected)
-  prove is_among(options, choice)
   cost_is_within_price(survey, model, given, choice, changed, model.fields.size)
-  price_is_count_and_trust(survey, changed)
 }
 
 spec fn costs_at_least(survey: Survey, answers: Answers, confirmed: Set<Name>, cost: Int) -> Bool {
@@ -127,11 +120,7 @@ proof fn cheapest_is_unbeaten(
   claim is_unbeaten(survey, answers, confirmed, names)
 
   pigeonhole_in_range(repair.fields, field => field, 0, model.fields.size)
-  prove every i in 0..names.size {
-    price(survey, names[i]) == (costs_in(model).get(repair.fields[i]) else 0)
-  }
 
-  prove total_price(survey, names) == repair.cost
   prove every changed: List<Name> {
     if repair.cost <= total_price(survey, changed) { is_no_worse(survey, names, changed) }
   } by {

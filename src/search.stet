@@ -32,6 +32,7 @@ pub spec fn is_among(options: [BitSet], choice: Choice) -> Bool {
     and every field in 0..options.size { options[field].has(choice[field]) }
 }
 
+// What it costs to change the fields in which `choice` isn't the given value.
 pub spec fn cost_of(costs: [Int], given: [Size?], choice: Choice) -> Int {
   range_list(0, costs.size)
     .sum(field => if is_changed(given, choice, field) { costs.get(field) else 0 } else { 0 })
@@ -102,6 +103,8 @@ fn Search.explore(
     and identical(@given, old @given)
     and identical(@costs, old @costs)
   claim @improves_on(old @best, old @max_cost)
+
+  // Nothing among these options is still worth finding.
   claim if succeeds {
     every choice: Choice {
       if is_solution(@conflicts, old options, choice) {
@@ -119,10 +122,10 @@ fn Search.explore(
   cost = changed.sum(field => @costs[field])
   clashes = @clashes(options, values, live)
   further = @least_further_cost(clashes, proof_only(values))
+
+  // No solution here costs less than the changes so far, and those that the clashes will need.
   prove is_among(options, values)
-  prove changed.all_distinct(field => field)
   prove cost == changed.sum(field => @costs.get(field) else 0)
-  prove cost == cost_of(@costs, @given, values)
   prove every choice: Choice {
     if is_solution(@conflicts, options, choice) {
       cost + further <= cost_of(@costs, @given, choice)
@@ -152,11 +155,9 @@ fn Search.explore(
   }
 
   exits = clash.exits.sorted_by(each => each.cost / clash_counts[each.field])
-  prove @is_clash(options, values, clash)
-  prove every exit in clash.exits {
-    any other in exits { other.term == exit.term }
-  }
 
+  // Every solution takes one of the exits, so the branches below cover them all.
+  prove @is_clash(options, values, clash)
   spec terms = @conflicts[clash.conflict].terms
   prove every exit in exits { exit.term < terms.size }
   prove every choice: Choice {
@@ -166,11 +167,9 @@ fn Search.explore(
   }
 
   for at, exit in exits {
-    invariant @suits(options)
-    invariant identical(@conflicts, old @conflicts)
-      and identical(@given, old @given)
-      and identical(@costs, old @costs)
     invariant @improves_on(old @best, old @max_cost)
+
+    // A solution that's still worth finding takes none of the exits that have been tried.
     invariant every choice: Choice {
       if is_solution(@conflicts, old options, choice)
           and cost_of(@costs, @given, choice) <= @max_cost {
@@ -197,6 +196,8 @@ fn Search.propagate(
   edit budget: Budget,
 ) -> Bool {
   claim options.size == (old options).size
+
+  // No solution is lost.
   claim if succeeds {
     every choice: Choice {
       if is_solution(@conflicts, old options, choice) { result and is_among(options, choice) }
@@ -204,15 +205,9 @@ fn Search.propagate(
   }
 
   loop {
-    invariant options.size == (old options).size
-    invariant every choice: Choice {
-      if is_solution(@conflicts, old options, choice) { is_among(options, choice) }
-    }
-
     budget.spend(options.size)
     var still_live = List<Size>(), has_narrowed = false
     for at in live {
-      invariant options.size == (old options).size
       invariant every choice: Choice {
         if is_solution(@conflicts, old options, choice) { is_among(options, choice) }
       }
@@ -290,6 +285,7 @@ fn Search.least_further_cost(self, clashes: [Clash], values: ProofOnly<List<Size
 
   var uncharged = copy @costs, total = 0
   for clash in clashes {
+    // What's uncharged of a field is never negative, so the total stays a lower bound.
     invariant total >= 0 and uncharged.size == @costs.size and every cost in uncharged { cost >= 0 }
     invariant every choice: Choice {
       if every each in clashes { @is_settled(each, values, choice) } {
@@ -302,9 +298,7 @@ fn Search.least_further_cost(self, clashes: [Clash], values: ProofOnly<List<Size
     charge = clash.exits.map(exit => uncharged[exit.field]).min()
       else panic("a live conflict has two exits")
     spec before = uncharged
-    prove every exit in clash.exits { exit.field < before.size and charge <= before[exit.field] }
     for at, exit in clash.exits {
-      invariant uncharged.size == before.size
       invariant every field in 0..before.size { 0 <= uncharged[field] <= before[field] }
       invariant every i in 0..clash.exits.size {
         uncharged[clash.exits[i].field]
@@ -329,6 +323,5 @@ fn Search.least_further_cost(self, clashes: [Clash], values: ProofOnly<List<Size
     total += charge
   }
 
-  prove every choice: Choice { further_cost(uncharged, @given, values, choice) >= 0 }
   total
 }

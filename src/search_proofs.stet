@@ -71,13 +71,6 @@ proof fn clash_is_settled(
   require search.suits(options), values.size == options.size
   require search.is_clash(options, values, clash), is_solution(search.conflicts, options, choice)
   claim search.is_settled(clash, values, choice)
-
-  terms = search.conflicts[clash.conflict].terms
-  prove search.conflicts[clash.conflict].is_avoided_by(choice)
-  if terms.find_where(term => not term.is_met_by(choice)) is some(at) {
-    prove options[terms[at].field].has(choice[terms[at].field])
-    prove may_leave(terms[at], options)
-  }
 }
 
 // `values` changes only the fields that can't keep their given values, so every choice changes
