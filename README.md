@@ -81,22 +81,47 @@ as large as it may be.
 
 ## What's proved, and what isn't
 
-**Proved,** of every change that any route can make to the stored data (src/promises.stet), assuming
-that the store itself works:
+**Proved,** of every change that any route can make to the stored data, including a route that's
+added later (src/promises.stet). This assumes that the store itself works, and that only this
+program has written to it.
 - Every stored correction passes every rule of the survey as it now stands, and alters no confirmed
   field. Its values are the answers of a clean form in the same survey.
-- No more corrections borrow from a form than the limit allows.
+- No way of passing the rules that spares the confirmed fields changes fewer fields than a stored
+  correction does, or as many with less trust in total (src/smallest.stet). The same goes for the
+  fields that a form with `no_donor` names, and an `impossible` form has no such way at all.
+- No more corrections borrow from a form than the limit allows. That counts the corrections
+  themselves, and the store's index is proved to agree.
 - No form is removed, no stored answer is changed, and no confirmation is lost.
+- Only the chief changes a survey.
 
-**Checked at run time.** The search itself isn't proved. The first of those holds because each
-correction is checked before it's saved, and a bad one would fail its request. The store also checks
-every change against all three, and that only the chief changes a survey.
+**Proved** of the functions that the routes call. That the routes pass them the request, and send
+what they return, is only tested.
+- A submission or a confirmation that's accepted leaves the form with the answers that were sent,
+  and with those fields confirmed.
+- A new form is accepted if it answers only the survey's questions, and confirms only valid answers.
+  So is a later confirmation of valid answers. The limit of 10,000 forms is checked after that.
+- A form is shown with its stored answers, confirmations and correction, and as `clean` only if it
+  passes.
+- A survey is called contradictory only if no form could pass it.
+
+It's also proved that every route but `POST /login` and `GET /healthz` needs a sign-in.
+
+**Checked at run time.** The search is proved to miss nothing smaller, but not that what it finds
+will pass. So the first promise holds because each correction is checked before it's saved, and a
+bad one would fail its request. The store also checks every change against each promise but the
+second, and against the limit of 10,000 forms.
 
 **Only tested:**
-- That a correction is found when there is one, that it has the fewest and least trusted fields, and
-  that its donor is the most similar. These are compared with trying every combination, on small
-  random surveys.
-- That answers are read from and written to JSON exactly, the report's counts, and who may call
-  each route.
+- That the search finishes and doesn't say `too_hard`, that the fields named for `no_donor` would
+  do, that a donor is found when one fits and is the most similar, and that contradictory rules are
+  noticed. Findings are compared with trying every combination, on random surveys that are small, or
+  have 60 overlapping rules on 9 questions, or have up to 999 categories a question.
+- The statuses, fields to change and loans that are shown, and the report's counts. They're compared
+  with a plain model after each of a random series of submissions, confirmations, searches and
+  changes to the survey.
+- That answers are read from and written to JSON exactly, and the lists of broken rules and invalid
+  fields that are shown.
+- Sign-in itself, which routes are the chief's, and that no reply to an outsider depends on whether
+  a form exists.
 - Requests that race, crashes and disk faults, in simulation. test/run.stet runs the built server
   with 200 questions, 1,000 rules and 10,000 forms.
