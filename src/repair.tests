@@ -68,6 +68,14 @@ test "a search that runs out of steps proposes nothing" {
   expect repairer.outcome(no_boats, steps: 5) == "too hard"
 }
 
+test "one wrong answer is repaired when 9,000 nearer forms have nothing to lend" {
+  var rng = random.new(1)
+  survey = worlds.with_idle_rules(edit rng, business())
+  shops = List.filled(9_000, "retail none few low north"[..])
+  var repairer = repairer_with(shops + ["fishing one many high south"], survey)
+  expect repairer.outcome(no_boats, steps: steps_per_form) == "boats=one from d9000"
+}
+
 test "findings agree with trying every best set with every donor" (seed: u64) {
   var rng = random.new(seed)
   survey = worlds.random_survey(edit rng)

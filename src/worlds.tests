@@ -84,6 +84,19 @@ fn split(categories: Categories, count: Int) -> Categories {
   }))
 }
 
+// Fills the survey up to 1,000 rules, with ones that allow every category. They change no finding,
+// but a search has to read them.
+pub fn with_idle_rules(edit rng: Rng, survey: Survey) -> Survey {
+  var padded = copy survey
+  then: Conditions = Map.of(survey.questions.keys(), name => (name, survey.questions[name].categories))
+  while padded.rules.size < 1_000 {
+    when = random_conditions(edit rng, survey.questions, 4)
+    padded.rules["idle{padded.rules.size}"] = Rule { when, then }
+  }
+
+  padded
+}
+
 fn random_conditions(edit rng: Rng, questions: Map<Name, Question>, count: Int) -> Conditions {
   var conditions: Conditions = Map()
   for _ in 0..count {
