@@ -130,6 +130,32 @@ fn compare_findings(edit rng: random.Rng, survey: Survey, searched: Survey) {
   }
 }
 
+// The budget is enough to read the rules some 50 times, and there may be 1,000 donors to try.
+test "more clean forms and more rules never make a form too hard" (seed: u64) {
+  var rng = random.new(seed)
+  survey = Survey { ..worlds.survey_without_ties(edit rng), donor_limit: 100 }
+  clean = worlds.all_clean_answers(survey)
+  var plain = Repairer(survey), crowded = Repairer(worlds.with_idle_rules(edit rng, survey))
+  for at in 0..1 + rng.below(5) {
+    donor = worlds.pick(edit rng, clean)
+    plain.add_donor("{at}", donor, at)
+    for _ in 0..1 + rng.below(200) { crowded.add_donor("{at}", donor, at) }
+  }
+
+  for _ in 0..6 {
+    answers = worlds.random_answers(edit rng, survey)
+    if clean.has(answers) { continue }
+    confirmed = Set.of(survey.questions.keys().filter(_ => rng.below(5) == 0))
+    expect crowded.first_finding(answers, confirmed) == plain.first_finding(answers, confirmed)
+  }
+}
+
+// Searches a copy, so that no loan is kept.
+fn Repairer.first_finding(self, answers: Answers, confirmed: Set<Name>) -> Finding {
+  var repairer = copy self, budget = Budget { steps_left: 1_000_000 }
+  repairer.repair(answers, confirmed, edit budget)
+}
+
 test "rules are contradictory just when no combination of answers passes them" (seed: u64) {
   var rng = random.new(seed)
   survey = worlds.random_survey(edit rng)
