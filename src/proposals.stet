@@ -66,7 +66,7 @@ fn search_forms(
     var budget = Budget { steps_left: steps_per_form }
     finding = repairer.repair(form.answers, form.confirmed, edit budget)
     forms.push(Searched { form_id, form, finding })
-    steps += steps_per_form - budget.steps_left
+    steps += budget.steps_spent
   }
 
   has_more = forms.size < waiting.size

@@ -14,6 +14,10 @@ import ./survey { DonorLimit, Name, Survey }
 // This is a second or two of work.
 pub const steps_per_form = 100_000_000
 
+// Even an easy form may have to try every donor, which takes a pass or two over the rules. Each
+// donor adds that to the budget, so that having many doesn't make a form too hard.
+const passes_per_donor = 2
+
 // Returns true if the search shows that no form at all could pass these rules.
 pub fn is_contradictory(survey: Survey) -> Bool {
   claim if result {
@@ -149,7 +153,9 @@ fn Repairer.find(
 
   // Several sets of fields may tie, and a donor may suit just one of them. So each donor gets a
   // search of its own, which has only that donor's values to choose from.
+  steps_per_donor = passes_per_donor * search.steps_per_pass(@model)
   for at in @donors_by_similarity(given) {
+    budget.steps_left += steps_per_donor
     edit donor = @donors[at]
     borrowed = options(given, is_fixed, field => BitSet.of([donor.values[field]]))
     repair =

@@ -9,12 +9,18 @@ import bitset { BitSet }
 import ./model { Choice, Conflict, Model, Term, are_well_formed }
 
 // The problem is NP-hard, so a search is given a number of steps. Each is about one look at a term.
-pub data Budget { steps_left: Int }
+pub data Budget { steps_left: Int, steps_spent: Int = 0 }
 pub data OutOfSteps {}
 
 pub fn Budget.spend(edit self, steps: Size) {
   if steps > @steps_left { fail OutOfSteps {} }
   @steps_left -= steps
+  @steps_spent += steps
+}
+
+// Returns the most that it costs to look at each field and conflict once.
+pub fn steps_per_pass(model: Model) -> Int {
+  model.fields.size + model.conflicts.sum(conflict => Int(conflict.terms.size))
 }
 
 // This is more than the trust of all of a survey's questions together. So fewer fields always cost

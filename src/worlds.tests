@@ -88,7 +88,8 @@ fn split(categories: Categories, count: Int) -> Categories {
 // but a search has to read them.
 pub fn with_idle_rules(edit rng: Rng, survey: Survey) -> Survey {
   var padded = copy survey
-  then: Conditions = Map.of(survey.questions.keys(), name => (name, survey.questions[name].categories))
+  then: Conditions =
+    Map.of(survey.questions.keys(), name => (name, survey.questions[name].categories))
   while padded.rules.size < 1_000 {
     when = random_conditions(edit rng, survey.questions, 4)
     padded.rules["idle{padded.rules.size}"] = Rule { when, then }
