@@ -325,6 +325,22 @@ test "the chief can start again, so that early forms get better donors" with sce
   })
 }
 
+test "a search that races with starting again doesn't count the withdrawn loans" with scenarios {
+  with_office((chief, ann) => {
+    _ = submit(ann, "near", "fishing several few low north")
+    _ = submit(ann, "far", one_boat)
+    for id in ["a", "b"] { _ = submit(ann, id, no_boats) }  // These use up "near".
+    replies = simulate(only: [], () => tasks.map_index(2, i => {
+      if i == 0 { submit(ann, "c", no_boats) } else { chief.delete("/surveys/2027/corrections") }
+    }))
+
+    expect replies.map(reply => reply.status()) == [201, 204]
+
+    // Whichever came first, nothing is now borrowed from "far".
+    expect get_form(ann, "far").int_at("loans") == 0
+  })
+}
+
 test "the report counts how often each question needed repair" with scenarios {
   with_office((chief, ann) => {
     _ = chief.put("/surveys/2028", business_json)

@@ -65,6 +65,14 @@ fn submit(api: web.Client, number: Int) -> Form {
   json.decode<Form>(put(api, "/surveys/big/forms/{number}", form(number)).body)
 }
 
+fn search_backlog(api: web.Client) {
+  var after = ""
+  loop {
+    progress = api.post_json<Progress>("/surveys/big/corrections?after={after}", `{}`)
+    after = progress.next else break
+  }
+}
+
 // Starts the server, and waits until it says that it's ready.
 fn start() -> exec.Child {
   program = settings.program("PROGRAM") else panic("PROGRAM isn't set")
@@ -105,11 +113,20 @@ fn main() {
     }
   }
 
-  var after = ""
-  loop {
-    progress = api.post_json<Progress>("/surveys/big/corrections?after={after}", `{}`)
-    after = progress.next else break
-  }
+  // The backlog takes two requests, so it's done well before an assistant has sent eight forms
+  // that want the same donors.
+  (searched_at, sent_at) = tasks.all(
+    () => {
+      search_backlog(api)
+      Clock.monotonic()
+    },
+    () => {
+      for number in backlog - 8..backlog { _ = submit(api, number) }
+      Clock.monotonic()
+    },
+  )
+
+  if searched_at > sent_at { panic("the backlog had to wait until the assistant stopped") }
 
   // It's all really on the disk.
   _ = exec.stop(server, :kill, 0s)
