@@ -12,9 +12,16 @@ import server/saved_state
 import ./accounts
 import ./correction_routes
 import ./form_routes
+import ./proposals
 import ./report
-import ./state { chief_role, database }
+import ./state { chief_role, database, State }
 import ./survey_routes
+import ./turns
+
+// A finding is saved in the same turn as a search, and findings are only withdrawn together in a
+// turn.
+claim before State.record(_, _, _) inside turns.in_turn { proposals.search_forms called }
+claim before State.withdraw_findings(_, _) inside turns.in_turn { true }
 
 fn add_routes(edit router: http.Router<Text>) {
   // Outsiders can only log in, and ask if the server is up.
