@@ -6,6 +6,7 @@ import server/verbs { Verbs }
 import ./proposals
 import ./state { database }
 import ./survey { Name }
+import ./turns
 
 pub fn add_routes(edit router: http.Router<Text>) {
   router.write("POST /surveys/:survey_id/corrections", propose_missing)
@@ -36,9 +37,9 @@ fn propose_missing(
 
 // Early forms had few donors to choose from. This lets the chief start again once all are in.
 fn withdraw_all(chief: Staff<Text>, request: Request, survey_id: Name) -> Response {
-  database.write(request, chief, (state, _) => {
+  turns.in_turn(survey_id, () => database.write(request, chief, (state, _) => {
     if not state.surveys.has(survey_id) { fail error.not_found() }
     state.withdraw_findings(survey_id)
     http.empty(204)
-  })
+  }))
 }

@@ -60,7 +60,7 @@ fn submit(
 ) -> Response {
   key = (survey_id, form_id)
   is_new = database.change(caller, (state, _) => save_submission(edit state, key, sent))
-  _ = proposals.propose(request, caller, survey_id, :one(form_id))
+  proposals.propose_one(request, caller, key)
   http.json_of(if is_new { 201 } else { 200 }, view_of(survey_id, form_id))
 }
 
@@ -106,7 +106,7 @@ fn confirm(
 ) -> FormView {
   key = (survey_id, form_id)
   database.change(caller, (state, _) => save_confirmation(edit state, key, sent.confirmed))
-  _ = proposals.propose(request, caller, survey_id, :one(form_id))
+  proposals.propose_one(request, caller, key)
   view_of(survey_id, form_id)
 }
 

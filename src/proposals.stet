@@ -1,14 +1,15 @@
 // Searching for stored forms' corrections, and saving what's found.
 //
-// A search can be long, so it runs on a snapshot while other requests go on. Its findings are saved
-// only if what they rest on is still true, and otherwise it's done again.
+// A search can be long, so it runs on a snapshot, in its survey's turn, while other requests go on.
+// If one of its forms gains a confirmation meanwhile, it's done again.
 import error
 import server/http { Request, SignedIn }
 import ./repair { Finding, Repairer, steps_per_form }
 import ./search { Budget }
-import ./state { database, Form, State }
+import ./state { database, Form, FormKey, State }
 import ./survey { Name, Survey }
 import ./checking
+import ./turns
 
 // A batch ends with the form that takes it past this.
 const steps_per_batch = 2 * steps_per_form
@@ -41,12 +42,24 @@ pub fn propose(
   survey_id: Name,
   selection: Selection,
 ) -> Batch {
-  loop {
-    batch = database.read(request, state => search_forms(state, survey_id, selection))
-    if batch.forms.is_empty() { return batch }
-    database.change(caller, (state, _) => save(edit state, batch)) catch Stale(_) { continue }
-    return batch
-  }
+  turns.in_turn(survey_id, () => {
+    loop {
+      batch = database.read(request, state => search_forms(state, survey_id, selection))
+      if batch.forms.is_empty() { return batch }
+      database.change(caller, (state, _) => save(edit state, batch)) catch Stale(_) { continue }
+      return batch
+    }
+  })
+}
+
+// A form that needs no search doesn't wait for a turn.
+pub fn propose_one(request: Request, caller: SignedIn<Text>, key: FormKey) {
+  is_waiting = database.read(request, state => {
+    survey = error.found(state.surveys.get(key.0))
+    not waiting_forms(state, key.0, survey.value, :one(key.1)).is_empty()
+  })
+
+  if is_waiting { _ = propose(request, caller, key.0, :one(key.1)) }
 }
 
 fn search_forms(

@@ -6,11 +6,12 @@ import server/verbs { Verbs }
 import ./repair
 import ./state { database }
 import ./survey { Mistake, Name, Survey }
+import ./turns
 
 pub fn add_routes(edit router: http.Router<Text>) {
   router.read("GET /surveys", list)
   router.read("GET /surveys/:survey_id", show)
-  router.with(http.Options { max_body: 1 << 20 }, group => {
+  router.with(http.Options { max_body: 1 << 20, time_limit: 2m }, group => {
     // allow(mass-assignment): the chief sets every field of a survey.
     group.write("PUT /surveys/:survey_id", define)
   })
@@ -32,11 +33,11 @@ fn define(chief: Staff<Text>, request: Request, survey_id: Name, survey: Survey)
     fail error.with_field(error.bad_request("contradict each other, so no form can pass"), "rules")
   }
 
-  database.write(request, chief, (state, _) => {
+  turns.in_turn(survey_id, () => database.write(request, chief, (state, _) => {
     stored = state.surveys.get(survey_id)
     if stored?.value != survey { state.put_survey(survey_id, Frozen.of(survey)) }
     http.empty(if stored is none { 201 } else { 204 })
-  })
+  }))
 }
 
 fn refusal(mistake: Mistake) -> error.Error {
