@@ -379,6 +379,21 @@ test "when a question is replaced, forms keep the old answer and are blank on th
   })
 }
 
+test "a form can be sent again after its confirmed question or category is replaced"
+    with scenarios {
+  replaced = each("island", "north")
+  with_office((chief, ann) => {
+    answers = answers_of(no_boats)
+    body = json.object().put("answers", answers).put("confirmed", ["island"][..]).finish()
+    expect ann.put("/surveys/2027/forms/a", body).status() == 201
+    expect chief.put("/surveys/2027", business_json.replace(replaced, "atoll")).status() == 204
+    expect ann.put("/surveys/2027/forms/a", body).status() == 200
+
+    reply = ann.post("/surveys/2027/forms/a/confirmations", `{"confirmed":["island","boats"]}`)
+    expect reply.status() == 200 and reply.json_at("confirmed") == `["island","boats"]`
+  })
+}
+
 // This runs many times, each with a different fault inside `simulate`: a crash, a power loss, a
 // full disk or a failed sync, at each write and sync in turn.
 test "whatever fails, an acknowledged form is kept and a retry doesn't borrow twice"
