@@ -6,7 +6,7 @@ import server/verbs { Verbs }
 import ./checking { Answers }
 import ./form_view { FormView, Status }
 import ./proposals
-import ./state { database, FormKey, State }
+import ./state { database, Form, FormKey, State }
 import ./survey { Name, Survey }
 
 pub fn add_routes(edit router: http.Router<Text>) {
@@ -77,7 +77,15 @@ fn save_submission(edit state: State, key: FormKey, sent: Submission) -> Bool {
   claim if (old state).surveys.row(key.0) is some(survey)
       and (old state).forms.row(key) is none
       and (every name, _ in sent.answers { survey.questions.has(name) })
-      and are_confirmable(survey.value, sent.answers, sent.confirmed) {
+      and (every name in sent.confirmed { is_valid(survey.value, sent.answers, name) }) {
+    succeeds
+  }
+
+  // So is a stored form that's sent again, however the survey has changed.
+  claim if (old state).surveys.row(key.0) is some(survey)
+      and (old state).forms.row(key) is some(form)
+      and form.answers == sent.answers
+      and may_confirm(survey.value, form, sent.confirmed) {
     succeeds
   }
 
@@ -114,7 +122,7 @@ fn save_confirmation(edit state: State, key: FormKey, fields: Set<Name>) {
   claim succeeds
     == ((old state).surveys.row(key.0) is some(survey)
       and (old state).forms.row(key) is some(form)
-      and are_confirmable(survey.value, form.answers, fields))
+      and may_confirm(survey.value, form, fields))
   claim if succeeds {
     state.forms.row(key) is some(form) and form.confirmed.has_all(fields)
   }
@@ -138,7 +146,7 @@ fn check_questions(survey: Survey, answers: Answers) {
 
 // A confirmation is for good, so confirming a blank would leave the form beyond repair.
 fn check_confirmable(survey: Survey, answers: Answers, fields: Set<Name>) {
-  claim succeeds == are_confirmable(survey, answers, fields)
+  claim succeeds == every name in fields { is_valid(survey, answers, name) }
 
   invalid = checking.invalid_fields(survey, answers)
   for name in fields {
@@ -149,10 +157,15 @@ fn check_confirmable(survey: Survey, answers: Answers, fields: Set<Name>) {
   }
 }
 
-spec fn are_confirmable(survey: Survey, answers: Answers, fields: Set<Name>) -> Bool {
+// What's confirmed already can be repeated, even if the survey no longer has that answer.
+spec fn may_confirm(survey: Survey, form: Form, fields: Set<Name>) -> Bool {
   every name in fields {
-    survey.questions.get(name) is some(question)
-      and answers.get(name) is some(answer)
-      and question.categories.has(answer)
+    form.confirmed.has(name) or is_valid(survey, form.answers, name)
   }
+}
+
+spec fn is_valid(survey: Survey, answers: Answers, name: Name) -> Bool {
+  survey.questions.get(name) is some(question)
+    and answers.get(name) is some(answer)
+    and question.categories.has(answer)
 }

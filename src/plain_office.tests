@@ -47,7 +47,8 @@ pub fn PlainOffice.submit(edit self, id: Name, answers: Answers, confirmed: [Nam
 
 pub fn PlainOffice.confirm(edit self, id: Name, fields: [Name]) -> Int {
   at = @forms.find_where(form => form.id == id) else return 404
-  if not @may_confirm(@forms[at].answers, fields) { return 400 }
+  added = fields.filter(name => not @forms[at].confirmed.has(name))
+  if not @may_confirm(@forms[at].answers, added) { return 400 }
   @forms[at].confirmed.extend(fields)
   if fields.any(name => @forms[at].fields_to_change.has(name)) {
     @forms[at] = @unsearched(@forms[at])
