@@ -98,8 +98,7 @@ fn save_submission(edit state: State, key: FormKey, sent: Submission) -> Bool {
     fail error.conflict("that form was submitted with other answers", code: "already_submitted")
   }
 
-  check_confirmable(survey.value, sent.answers, sent.confirmed)
-  state.confirm(key, sent.confirmed)
+  save_confirmation(edit state, key, sent.confirmed)
   stored is none
 }
 
@@ -128,7 +127,7 @@ fn save_confirmation(edit state: State, key: FormKey, fields: Set<Name>) {
   }
 
   survey = error.found(state.surveys.get(key.0))
-  check_confirmable(survey.value, error.found(state.forms.get(key)).answers, fields)
+  check_confirmable(survey.value, error.found(state.forms.get(key)), fields)
   state.confirm(key, fields)
 }
 
@@ -145,11 +144,12 @@ fn check_questions(survey: Survey, answers: Answers) {
 }
 
 // A confirmation is for good, so confirming a blank would leave the form beyond repair.
-fn check_confirmable(survey: Survey, answers: Answers, fields: Set<Name>) {
-  claim succeeds == every name in fields { is_valid(survey, answers, name) }
+fn check_confirmable(survey: Survey, form: Form, fields: Set<Name>) {
+  claim succeeds == may_confirm(survey, form, fields)
 
-  invalid = checking.invalid_fields(survey, answers)
+  invalid = checking.invalid_fields(survey, form.answers)
   for name in fields {
+    if form.confirmed.has(name) { continue }
     if not survey.questions.has(name) or invalid.has(name) {
       reason = error.bad_request("has to be a question that's answered with one of its categories")
       fail error.with_field(reason, "confirmed.{name}")
