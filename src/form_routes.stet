@@ -70,7 +70,7 @@ fn save_submission(edit state: State, key: FormKey, sent: Submission) -> Bool {
     result == ((old state).forms.row(key) is none)
       and state.forms.row(key) is some(form)
       and form.answers == sent.answers
-      and form.confirmed.has_all(sent.confirmed)
+      and confirms_just(form, (old state).forms.row(key), sent.confirmed)
   }
 
   // A new form is accepted whatever its answers are, if they're to the survey's questions.
@@ -123,7 +123,7 @@ fn save_confirmation(edit state: State, key: FormKey, fields: Set<Name>) {
       and (old state).forms.row(key) is some(form)
       and may_confirm(survey.value, form, fields))
   claim if succeeds {
-    state.forms.row(key) is some(form) and form.confirmed.has_all(fields)
+    state.forms.row(key) is some(form) and confirms_just(form, (old state).forms.row(key), fields)
   }
 
   survey = error.found(state.surveys.get(key.0))
@@ -154,6 +154,14 @@ fn check_confirmable(survey: Survey, form: Form, fields: Set<Name>) {
       reason = error.bad_request("has to be a question that's answered with one of its categories")
       fail error.with_field(reason, "confirmed.{name}")
     }
+  }
+}
+
+// The form has gained these confirmations, and no others.
+spec fn confirms_just(form: Form, earlier: Form?, fields: Set<Name>) -> Bool {
+  every name: Name {
+    form.confirmed.has(name)
+      == (fields.has(name) or earlier is some(stored) and stored.confirmed.has(name))
   }
 }
 
