@@ -8,7 +8,15 @@
 - **What counts as one loan?** One standing correction, however many fields it borrows. A correction
   that's withdrawn gives its loan back.
 - **Can a confirmation be taken back?** No, by nobody, since the spec says "never". So a field that's
-  confirmed by mistake stays as it was answered.
+  confirmed by mistake stays as it was answered. If the chief renames or drops a category, each
+  form that confirmed it is `impossible` until it's put back. That change could be refused instead.
+- **What should a form get when the search gives up?** It's `too_hard`, and gets nothing. It could
+  get a correction that passes but may not be the smallest, marked as such.
+- **Should the report count the blanks of a form that has no repair?** It counts only the fields that
+  a search chose. So `impossible`, `too_hard` and `pending` forms add to no question, even a blank one.
+- **How is a chief replaced?** Starting with a new CHIEF_NAME adds a second chief. The first keeps
+  their access, isn't listed and can't be removed. To shut them out, change that account's password,
+  which takes the old one. The new chief could be allowed to remove them instead.
 
 ## What must always hold
 1. A proposed correction passes every rule, as the rules stand now.
@@ -29,7 +37,11 @@
   sent, always needs repair, and can't be confirmed. Case and spaces count.
 - A form that answers an unknown question is refused. So is a used id with different answers, while
   the same answers again only add confirmations, and repeat the search if there's no correction.
-- Confirming a field that the correction doesn't change leaves that correction in place.
+- Confirming a field that the correction doesn't change leaves that correction in place. A field
+  that's confirmed already may be sent again, however the survey has changed.
+- A survey's searches take turns, and so do a change to the survey and a withdrawal. A request that
+  isn't done in two minutes fails, but its form or confirmation is kept. Reads and clean forms don't
+  wait for a turn.
 - A survey is refused if a rule names an unknown question or category, or if the search shows that
   no form could pass. Storing the same survey again, even in another order, changes nothing.
 - The chief may change the questions too. Forms keep their answers to one that's dropped, and are

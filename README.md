@@ -10,7 +10,8 @@ original answers are kept beside each correction.
     CHIEF_NAME=chief CHIEF_PASSWORD='a long password' tmp/main
 
 It listens on 127.0.0.1:8080 and saves in data/, unless HOST, PORT or DATA say otherwise. The
-chief's account is made at the first start. Log in, and store a survey:
+chief's account is made at the first start, and a later start with a new name adds a second chief.
+Log in, and store a survey:
 
     TOKEN=$(curl -s 127.0.0.1:8080/login --json '{"name": "chief", "password": "a long password"}' |
       sed 's/.*"token":"\([^"]*\)".*/\1/')
@@ -71,13 +72,14 @@ for a donor, until a shop's form has come and you ask for another search:
 | `proposed` | It has a `correction` |
 | `no_donor` | Changing `fields_to_change` would do, but no clean form with loans left had values that fit |
 | `impossible` | Nothing passes the rules without altering a confirmed field |
-| `too_hard` | The search gave up, which in trials took a form with about 20 wrong answers, or half of it blank. It never settles for a larger correction |
+| `too_hard` | The search gave up, which in trials took a form with about 20 wrong answers, or 50 of 200 blank. It never settles for a larger correction |
 | `pending` | It isn't clean, and hasn't been searched since the corrections were withdrawn or its request was cut off |
 
 A survey may have 200 questions of 1,000 categories, 1,000 rules of 20 questions a side, and 10,000
 forms. Its JSON may take 1 MiB, and a name or an answer 200 bytes. With 1,500 forms of 40 questions,
 a correction takes about 30 ms. With 10,000 of 200, it takes about a second, or ten if every rule is
-as large as it may be.
+as large as it may be. The slowest found in trials took 80 s: one answer broke 999 such rules, and
+none of 9,900 clean forms fitted. A survey's searches run one at a time.
 
 ## What's proved, and what isn't
 
@@ -97,14 +99,16 @@ program has written to it.
 **Proved** of the functions that the routes call. That the routes pass them the request, and send
 what they return, is only tested.
 - A submission or a confirmation that's accepted leaves the form with the answers that were sent,
-  and with those fields confirmed.
+  and confirms the fields that it names and no others.
 - A new form is accepted if it answers only the survey's questions, and confirms only valid answers.
-  So is a later confirmation of valid answers. The limit of 10,000 forms is checked after that.
+  So is a later confirmation of valid answers, and the same form again, however the survey has
+  changed. The limit of 10,000 forms is checked after that.
 - A form is shown with its stored answers, confirmations and correction, and as `clean` only if it
   passes.
 - A survey is called contradictory only if no form could pass it.
 
-It's also proved that every route but `POST /login` and `GET /healthz` needs a sign-in.
+It's also proved that every route but `POST /login` and `GET /healthz` needs a sign-in, and that
+a search's findings are saved, or a survey's withdrawn, only by a request that holds a turn.
 
 **Checked at run time.** The search is proved to miss nothing smaller, but not that what it finds
 will pass. So the first promise holds because each correction is checked before it's saved, and a
@@ -115,7 +119,9 @@ second, and against the limit of 10,000 forms.
 - That the search finishes and doesn't say `too_hard`, that the fields named for `no_donor` would
   do, that a donor is found when one fits and is the most similar, and that contradictory rules are
   noticed. Findings are compared with trying every combination, on random surveys that are small, or
-  have 60 overlapping rules on 9 questions, or have up to 999 categories a question.
+  have 60 overlapping rules on 9 questions, or have up to 999 categories a question. Adding
+  hundreds of clean forms and rules has to leave them the same. Rules that contradict each other
+  only in an intricate way can go unnoticed, as when 12 questions must all differ in 11 categories.
 - The statuses, fields to change and loans that are shown, and the report's counts. They're compared
   with a plain model after each of a random series of submissions, confirmations, searches and
   changes to the survey.
@@ -123,5 +129,6 @@ second, and against the limit of 10,000 forms.
   fields that are shown.
 - Sign-in itself, which routes are the chief's, and that no reply to an outsider depends on whether
   a form exists.
-- Requests that race, crashes and disk faults, in simulation. test/run.stet runs the built server
-  with 200 questions, 1,000 rules and 10,000 forms.
+- Requests that race, crashes and disk faults, in simulation. That includes that turns keep a
+  survey's searches apart. test/run.stet runs the built server with 200 questions, 1,000 rules and
+  10,000 forms, and searches a backlog while an assistant sends forms.
