@@ -15,10 +15,11 @@ fn with_server(scenario: fn()) {
   scenarios.run(main, settings: ["CHIEF_NAME=chief", "CHIEF_PASSWORD=chief password"], scenario)
 }
 
-fn log_in(name: Str) -> TestClient {
-  as_user(name)
-    .with_login(anonymous().post("/login", "name={name}&password={name}+password", :form))
+fn try_log_in(name: Str) -> Reply {
+  anonymous().post("/login", "name={name}&password={name}+password", :form)
 }
+
+fn log_in(name: Str) -> TestClient { as_user(name).with_login(try_log_in(name)) }
 
 // Has the chief add an assistant, and returns their id.
 fn hire(chief: TestClient, name: Str) -> Text {
@@ -103,7 +104,7 @@ test "a removed assistant is shut out, and the chief can't be removed" with scen
     expect chief.delete("/assistants/{id}").status() == 204
     expect ann.get("/surveys/2027").status() == 401
 
-    chief_id = anonymous().post("/login", "name=chief&password=chief+password", :form).text_at("id")
+    chief_id = try_log_in("chief").text_at("id")
     expect chief.delete("/assistants/{chief_id}").status() == 404
   })
 }
@@ -114,7 +115,113 @@ test "a new password ends the old sessions" with scenarios {
     reply = chief.post("/password", `{"old_password":"chief password","new_password":"a new one!"}`)
     expect chief.get("/assistants").status() == 401
     expect as_user("chief").with_login(reply).get("/assistants").status() == 200
-    expect anonymous().post("/login", "name=chief&password=chief+password", :form).status() == 401
+    expect try_log_in("chief").status() == 401
+  })
+}
+
+// An empty name counts as none.
+fn start_as(name: Str) {
+  start(["CHIEF_NAME={name}", "CHIEF_PASSWORD={name} password"])
+}
+
+data Account { id: Text, name: Text }
+data AccountList is Json { assistants: List<Account> }
+
+fn assistants_of(chief: TestClient) -> List<Account> {
+  json.decode<AccountList>(chief.get("/assistants").body).assistants
+}
+
+const small_survey = `
+  {
+    "questions": {
+      "sector": {"categories": ["fishing", "retail"], "trust": 9},
+      "boats":  {"categories": ["none", "one", "several"], "trust": 3},
+      "vat":    {"categories": ["yes", "no"], "trust": 5}
+    },
+    "rules": {
+      "fishers have boats": {"when": {"sector": ["fishing"]}, "then": {"boats": ["one", "several"]}}
+    },
+    "donor_limit": 2
+  }
+  `
+
+const clean_form = `{"answers":{"sector":"fishing","boats":"one","vat":"no"}}`
+
+test "a new chief replaces the old one, who can be removed and doesn't come back" with scenarios {
+  with_server(() => {
+    chief = log_in("chief")
+    expect chief.put("/surveys/s", small_survey).status() == 201
+    expect chief.put("/surveys/s/forms/F1", clean_form).status() == 201
+    _ = chief.put("/surveys/s/forms/F2", clean_form.replace("one", "none"))
+    forms = chief.get("/surveys/s/forms")
+    expect forms.text_at("forms.1.status") == "proposed"
+
+    start_as("mere")
+    expect chief.put("/surveys/s", small_survey).status() == 403
+    expect chief.delete("/surveys/s/corrections").status() == 403
+    expect chief.get("/assistants").status() == 403
+    expect chief.post("/assistants", `{"name":"bo","password":"bo password"}`).status() == 403
+    expect chief.get("/surveys/s/forms/F1").status() == 200
+    expect log_in("chief").get("/surveys/s/forms").body == forms.body
+    mere = log_in("mere")
+    listed = assistants_of(mere)
+    expect listed.map(account => account.name) == ["chief"]
+
+    expect mere.delete("/assistants/{listed[0].id}").status() == 204
+    expect chief.get("/surveys/s").status() == 401 and try_log_in("chief").status() == 401
+    start_as("chief")
+    expect try_log_in("chief").status() == 401
+    expect mere.put("/surveys/s", small_survey).status() == 204
+
+    _ = hire(mere, "ann")
+    for name in ["ann", ""] {
+      start(["CHIEF_NAME={name}", "CHIEF_PASSWORD=another password"])
+      expect mere.put("/surveys/s", small_survey).status() == 204
+      expect log_in("ann").put("/surveys/s", small_survey).status() == 403
+    }
+  })
+}
+
+// Starts as earlier releases did, which added a chief beside any others.
+fn old_main() {
+  with saved_state.Store = database.open() {
+    members.add_admin_from_env("CHIEF_NAME", "CHIEF_PASSWORD", database, role: chief_role)
+    config = http.Config { staff_role: chief_role }
+    http.serve(
+      "127.0.0.1",
+      scenarios.port,
+      config,
+      sign_in,
+      http.coded_errors,
+      add_routes,
+      store: database.upkeep(),
+    )
+  }
+}
+
+fn either_build() -> u8 {
+  if Env.get("BUILD") != "old" { return main() }
+  old_main() catch e { panic("{e}") }
+  0
+}
+
+// Runs a scene on data in which each of these is a chief. Start with BUILD=new to upgrade.
+fn with_old_chiefs(names: [Str], scene: fn()) {
+  scenarios.run(either_build, autostart: false, settings: ["BUILD=old"], () => {
+    for name in names { start_as(name) }
+    scene()
+  })
+}
+
+test "of several chiefs in older data, the one who's named stays" with scenarios {
+  (named, other) = each(("mere", "chief"), ("chief", "mere"))
+  with_old_chiefs(["chief", "mere"], () => {
+    former = log_in(other)
+    expect former.put("/surveys/s", small_survey).status() == 201
+
+    start(["BUILD=new", "CHIEF_NAME={named}", "CHIEF_PASSWORD="])
+    expect assistants_of(log_in(named)).map(account => account.name) == [other]
+    expect former.put("/surveys/s", small_survey).status() == 403
   })
 }
 
