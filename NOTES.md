@@ -14,9 +14,6 @@
   get a correction that passes but may not be the smallest, marked as such.
 - **Should the report count the blanks of a form that has no repair?** It counts only the fields that
   a search chose. So `impossible`, `too_hard` and `pending` forms add to no question, even a blank one.
-- **How is a chief replaced?** Starting with a new CHIEF_NAME adds a second chief. The first keeps
-  their access, isn't listed and can't be removed. To shut them out, change that account's password,
-  which takes the old one. The new chief could be allowed to remove them instead.
 
 ## What must always hold
 1. A proposed correction passes every rule, as the rules stand now.
@@ -25,9 +22,17 @@
 4. No clean form lends its values more often than the stored limit permits.
 5. Every replacement is a real answer from a clean form of the same survey.
 6. No correction changes more fields than it has to, or more trusted ones.
-7. Only the chief changes the rules, and nobody outside the office sees a form.
+7. Nobody outside the office sees a form.
+8. Only the present chief changes the rules or the accounts, and the chief can see and remove every
+   other account.
 
 ## Other rules
+- After a start at which CHIEF_NAME names a chief, new or not, that account is the only chief. Every
+  other becomes an assistant before any request is served, and keeps their password and tokens.
+- A start with no CHIEF_NAME, or with the name of an assistant or a former chief, changes no account.
+  That holds for older data with several chiefs too, which keeps them until one is named.
+- A name is new if no account has it and CHIEF_NAME never has, whatever its case. So a removed
+  assistant's name may be new, and then makes a new account, without their password or tokens.
 - The most similar form is the one with the most answers in common, among those whose values fit a
   smallest set of fields. Ties go to the one that has lent least, and then to the first id.
 - All of a correction's values come from one donor. A corrected form never lends.

@@ -6,6 +6,7 @@ import server/access_test { Customer }
 import server/request_search
 import server/scenarios { Reply, TestClient, anonymous, as_user, kill, start }
 import server/two_worlds
+import ./plain_accounts { PlainAccounts }
 import ./plain_office { PlainForm, PlainOffice, PlainReport }
 import ./samples { answers_of, business, business_json }
 import ./survey { Name }
@@ -223,6 +224,81 @@ test "of several chiefs in older data, the one who's named stays" with scenarios
     expect assistants_of(log_in(named)).map(account => account.name) == [other]
     expect former.put("/surveys/s", small_survey).status() == 403
   })
+}
+
+// Each person keeps the first token that they got for their account.
+data Person { id: Text, client: TestClient }
+
+fn logged_in(name: Str) -> Person {
+  reply = try_log_in(name)
+  Person { id: reply.text_at("id"), client: as_user(name).with_login(reply) }
+}
+
+test "whatever the starts, only the chief is in charge, and sees every other account" (seed: u64)
+    with scenarios {
+  set_time_limit(120s)
+  names: List<Str> = ["chief", "mere", "ann", "bo", "tui", "kai"]
+  var rng = random.new(seed)
+  first_chiefs = names.first_items(1 + rng.below(3))
+  with_old_chiefs(first_chiefs, () => {
+    var people = Map.of(first_chiefs, name => (Text(name), logged_in(name)))
+    var removed = List<Person>()
+    var office = PlainAccounts {
+      chief: "chief",
+      older_chiefs: Set.of(people.keys()[1..]),
+      named: Set.of(people.keys()),
+    }
+
+    _ = people["chief"].client.put("/surveys/s", small_survey)
+    start(["BUILD=new", "CHIEF_NAME="])
+    for _ in 0..12 {
+      name = names[rng.below(names.size)]
+      caller = if rng.below(4) == 0 { worlds.pick(edit rng, people.keys()) } else { office.chief }
+      match rng.below(8) {
+        0..=2 => {
+          // Names that differ only in case are the same.
+          spelled = if rng.below(3) == 0 { name.upper_ascii() } else { Text(name) }
+          start(["CHIEF_NAME={spelled}", "CHIEF_PASSWORD={name} password"])
+          office.start(name)
+        }
+        3 => {
+          start_as("")
+          office.start("")
+        }
+        4 | 5 => {
+          account = json.object().put("name", name).put("password", "{name} password").finish()
+          expect people[caller].client.post("/assistants", account).status()
+            == office.add(caller, name)
+        }
+        else => {
+          leaver = worlds.pick(edit rng, people.keys())
+          expect people[caller].client.delete("/assistants/{people[leaver].id}").status()
+            == office.remove(caller, leaver)
+          if not office.has(leaver) { removed.push(people.swap_remove(leaver) else continue) }
+        }
+      }
+
+      if office.has(name) and not people.has(name) { people[name] = logged_in(name) }
+      for person in removed { expect person.client.get("/surveys/s").status() == 401 }
+      for who, person in people { expect_access(office, who, person.client) }
+    }
+
+    for name in names {
+      expect try_log_in(name).status() == if office.has(name) { 200 } else { 401 }
+    }
+  })
+}
+
+fn expect_access(office: PlainAccounts, name: Str, client: TestClient) {
+  expect client.get("/surveys/s").status() == 200
+  if office.is_chief(name) {
+    expect client.put("/surveys/s", small_survey).status() == 204
+    expect Set.of(assistants_of(client).map(account => account.name.lower_ascii()))
+      == office.assistants
+  } else {
+    expect client.put("/surveys/s", small_survey).status() == 403
+    expect client.get("/assistants").status() == 403
+  }
 }
 
 test "a submitted form is checked against the rules" with scenarios {
