@@ -10,8 +10,7 @@ original answers are kept beside each correction.
     CHIEF_NAME=chief CHIEF_PASSWORD='a long password' tmp/main
 
 It listens on 127.0.0.1:8080 and saves in data/, unless HOST, PORT or DATA say otherwise. The
-chief's account is made at the first start, and a later start with a new name adds a second chief.
-Log in, and store a survey:
+chief's account is made at the first start. Log in, and store a survey:
 
     TOKEN=$(curl -s 127.0.0.1:8080/login --json '{"name": "chief", "password": "a long password"}' |
       sed 's/.*"token":"\([^"]*\)".*/\1/')
@@ -48,6 +47,24 @@ for a donor, until a shop's form has come and you ask for another search:
     api PUT /surveys/2027/forms/F3 '{"answers": {"sector": "retail", "boats": "none"}}'
     api POST /surveys/2027/corrections
     api GET /surveys/2027/report
+
+## Handing over to a new chief
+
+The office has one chief. Stop the service, and start it on the same data with a new name:
+
+    CHIEF_NAME=mere CHIEF_PASSWORD='another long password' tmp/main
+
+The former chief is now an assistant, with the same password and tokens, and can still read every
+form. If they've left, find their id by `GET /assistants`, and send `DELETE /assistants/ID`.
+
+- **To hand over to an assistant or a former chief,** give them a new name, such as `ann2`, and then
+  remove their old account. Starting with the name that they have changes nothing.
+- **An assistant can keep their name** if the chief removes them first, and you then start with it.
+  That only works if it has never been in CHIEF_NAME, even at a start that changed nothing.
+- **Check that the new chief can log in.** If the name is used, the password is too weak or the disk
+  is full, the service logs a warning and starts with the chief that it had.
+- **Data from an earlier release may have several chiefs,** who can't see each other. Start once with
+  CHIEF_NAME set to the one who stays, which needs no password. If that can't be saved, it won't start.
 
 ## Routes
 
@@ -94,7 +111,7 @@ program has written to it.
 - No more corrections borrow from a form than the limit allows. That counts the corrections
   themselves, and the store's index is proved to agree.
 - No form is removed, no stored answer is changed, and no confirmation is lost.
-- Only the chief changes a survey.
+- Only an account with the chief's role changes a survey. That just one has it is only tested.
 
 **Proved** of the functions that the routes call. That the routes pass them the request, and send
 what they return, is only tested.
@@ -129,6 +146,9 @@ second, and against the limit of 10,000 forms.
   fields that are shown.
 - Sign-in itself, which routes are the chief's, and that no reply to an outsider depends on whether
   a form exists.
+- That a start leaves one chief, who sees and can remove every other account. That's compared with a
+  plain model over random starts, hirings and removals, and a handover is tried with crashes and
+  disk faults. The compiler checks that only the code that runs at the start can set a role.
 - Requests that race, crashes and disk faults, in simulation. That includes that turns keep a
   survey's searches apart. test/run.stet runs the built server with 200 questions, 1,000 rules and
   10,000 forms, and searches a backlog while an assistant sends forms.

@@ -6,5 +6,9 @@ limits src/main.stet
   may read $BACKUP_SENT
   // `including` lets an operator link a subfolder to another disk, which they name in MORE_DATA.
   may edit ($DATA or data) including $MORE_DATA
+  // A role only changes as the server starts.
+  only src/chief may use members.set_role, members.allowed_by_app
+  only src/chief may use members.add_admin_from_env, members.add_admin_from_env_with
+  only src/main may use src/chief.stet
   // That would let a change out of the proof in State.rules.
   nobody may use saved_state.Tx.skip_proof

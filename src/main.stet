@@ -10,6 +10,7 @@ import server/http
 import server/members
 import server/saved_state
 import ./accounts
+import ./chief
 import ./correction_routes
 import ./form_routes
 import ./proposals
@@ -61,7 +62,7 @@ fn main() {
   // Check the settings first, since opening the data may upgrade it, and that can't be undone.
   http_config.validate(host)
   with saved_state.Store = database.open() {
-    members.add_admin_from_env("CHIEF_NAME", "CHIEF_PASSWORD", database, role: chief_role)
+    chief.appoint()
     cores.each(config.core_count(port), _ => {
       http.serve(
         host,

@@ -4,7 +4,7 @@ import random { Rng }
 import tasks
 import server/access_test { Customer }
 import server/request_search
-import server/scenarios { Reply, TestClient, anonymous, as_user, kill, start }
+import server/scenarios { Reply, TestClient, anonymous, as_user, kill, set_disk_fault, start }
 import server/two_worlds
 import ./plain_accounts { PlainAccounts }
 import ./plain_office { PlainForm, PlainOffice, PlainReport }
@@ -223,6 +223,58 @@ test "of several chiefs in older data, the one who's named stays" with scenarios
     start(["BUILD=new", "CHIEF_NAME={named}", "CHIEF_PASSWORD="])
     expect assistants_of(log_in(named)).map(account => account.name) == [other]
     expect former.put("/surveys/s", small_survey).status() == 403
+  })
+}
+
+test "an assistant takes over by a new name, or by their own once they're removed" with scenarios {
+  new_name = each("ann2", "ann")
+  with_server(() => {
+    chief = log_in("chief")
+    id = hire(chief, "ann")
+    ann = log_in("ann")
+    if new_name == "ann" { expect chief.delete("/assistants/{id}").status() == 204 }
+    start(["CHIEF_NAME={new_name}", "CHIEF_PASSWORD=a chief's own"])
+    login = json.object().put("name", new_name).put("password", "a chief's own").finish()
+    successor = as_user("successor").with_login(anonymous().post("/login", login))
+    if new_name != "ann" { expect successor.delete("/assistants/{id}").status() == 204 }
+
+    expect assistants_of(successor).map(account => account.name) == ["chief"]
+    expect ann.get("/surveys").status() == 401 and try_log_in("ann").status() == 401
+  })
+}
+
+test "the chief stays if the new one's account can't be made" with scenarios {
+  (name, password) = each(("mere", ""), ("mere", "short"), (" mere ", "mere password"))
+  with_server(() => {
+    chief = log_in("chief")
+    start(["CHIEF_NAME={name}", "CHIEF_PASSWORD={password}"])
+    expect assistants_of(chief).is_empty()
+  })
+}
+
+test "a start that changes no account works on a full disk" with scenarios {
+  with_office((chief, _) => {
+    set_disk_fault(:full)
+    start([])
+    expect assistants_of(chief).size == 1
+  })
+}
+
+test "whatever fails in a handover, the office has just one chief" with scenarios {
+  set_time_limit(120s)
+  with_server(() => {
+    chief = log_in("chief")
+    simulate(() => {
+      start_as("mere")
+      start_as("")  // This wouldn't finish a handover that was cut off.
+    })
+
+    if try_log_in("mere").status() == 200 {
+      expect assistants_of(log_in("mere")).map(account => account.name) == ["chief"]
+      expect chief.get("/assistants").status() == 403
+    } else {
+      expect assistants_of(chief).is_empty()
+    }
   })
 }
 

@@ -8,7 +8,7 @@ import ./checking { Answers }
 import ./repair { Correction, Finding }
 import ./survey { Name, Survey }
 
-// Assistants have role 0.
+pub const assistant_role = 0
 pub const chief_role = 1
 
 // Withdrawing a survey's corrections is one change, and this keeps it short.
