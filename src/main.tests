@@ -597,6 +597,42 @@ test "the report counts how often each question needed repair" with scenarios {
   })
 }
 
+// Returns each question's `needed_repair` and `proposed`.
+fn repair_counts(client: TestClient) -> Text {
+  questions = json.decode<PlainReport>(client.get("/surveys/s/report").body).questions
+  questions.map((name, count) => "{name} {count.needed_repair}/{count.proposed}").join(", ")
+}
+
+test "the report counts a blank or invalid answer once, whatever becomes of its form"
+    with scenarios {
+  with_server(() => {
+    chief = log_in("chief")
+    _ = chief.put("/surveys/s", small_survey)
+    _ = chief.put("/surveys/s/forms/F1", clean_form)
+    f2 = chief.put("/surveys/s/forms/F2", `{"answers":{"sector":"fishing","boats":"none"}}`)
+    expect f2.text_at("status") == "proposed"
+    expect repair_counts(chief) == "sector 0/0, boats 1/1, vat 1/1"
+
+    stuck = chief.post("/surveys/s/forms/F2/confirmations", `{"confirmed":["sector","boats"]}`)
+    expect stuck.text_at("status") == "impossible"
+    expect repair_counts(chief) == "sector 0/0, boats 0/0, vat 1/0"
+
+    f3 = chief.put("/surveys/s/forms/F3", `{"answers":{"sector":"retail","boats":"two"}}`)
+    expect f3.text_at("status") == "proposed" and f3.text_at("correction.donor") == "F1"
+    expect repair_counts(chief) == "sector 0/0, boats 1/1, vat 2/1"
+
+    _ = chief.delete("/surveys/s/corrections")
+    expect listed_forms(chief, "/surveys/s/forms?status=pending").map(form => form.id)
+      == ["F2", "F3"]
+    expect repair_counts(chief) == "sector 0/0, boats 1/0, vat 2/0"
+
+    online = `"trust": 5}, "online": {"categories": ["yes", "no"], "trust": 1}`
+    expect chief.put("/surveys/s", small_survey.replace(`"trust": 5}`, online)).status() == 204
+    expect chief.get("/surveys/s/report").int_at("statuses.pending") == 3
+    expect repair_counts(chief) == "sector 0/0, boats 1/0, vat 2/0, online 3/0"
+  })
+}
+
 test "when a question is replaced, forms keep the old answer and are blank on the new one"
     with scenarios {
   with_office((chief, ann) => {
