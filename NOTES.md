@@ -12,8 +12,6 @@
   form that confirmed it is `impossible` until it's put back. That change could be refused instead.
 - **What should a form get when the search gives up?** It's `too_hard`, and gets nothing. It could
   get a correction that passes but may not be the smallest, marked as such.
-- **Should the report count the blanks of a form that has no repair?** It counts only the fields that
-  a search chose. So `impossible`, `too_hard` and `pending` forms add to no question, even a blank one.
 
 ## What must always hold
 1. A proposed correction passes every rule, as the rules stand now.
@@ -25,6 +23,7 @@
 7. Nobody outside the office sees a form.
 8. Only the present chief changes the rules or the accounts, and the chief can see and remove every
    other account.
+9. Every blank or invalid answer to a survey's question is counted in its report, exactly once.
 
 ## Other rules
 - After a start at which CHIEF_NAME names a chief, new or not, that account is the only chief. Every

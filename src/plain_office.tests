@@ -84,9 +84,11 @@ pub fn PlainOffice.report(self) -> PlainReport {
     forms: @forms.size,
     statuses: Map.of(statuses, status => (status, @forms.count(form => form.status == status))),
     questions: Map.of(@survey.questions.keys(), name => {
-      needy = @forms.filter(form => form.fields_to_change.has(name))
-      proposed = needy.count(form => form.correction is not none)
-      (name, Repairs { needed_repair: needy.size, proposed })
+      needed_repair =
+        @forms.count(form => form.fields_to_change.has(name) or not @is_valid(form.answers, name))
+      proposed =
+        @forms.count(form => form.fields_to_change.has(name) and form.correction is not none)
+      (name, Repairs { needed_repair, proposed })
     }),
   }
 }
@@ -119,11 +121,13 @@ fn PlainOffice.borrow(self, answers: Answers, fields: [Name]) -> Borrowed? {
 fn PlainOffice.loans(self, id: Name) -> Int { @forms.count(form => form.correction?.donor == id) }
 
 fn PlainOffice.may_confirm(self, answers: Answers, fields: [Name]) -> Bool {
-  fields.all(name => {
-    @survey.questions.get(name) is some(question)
-      and answers.get(name) is some(answer)
-      and question.categories.has(answer)
-  })
+  fields.all(name => @is_valid(answers, name))
+}
+
+fn PlainOffice.is_valid(self, answers: Answers, name: Name) -> Bool {
+  @survey.questions.get(name) is some(question)
+    and answers.get(name) is some(answer)
+    and question.categories.has(answer)
 }
 
 fn PlainOffice.unsearched(self, form: PlainForm) -> PlainForm {

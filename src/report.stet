@@ -4,8 +4,8 @@ import json { Json }
 import server/http { Request, SignedIn }
 import server/verbs { Verbs }
 import ./form_view { Status }
-import ./state { database, State }
-import ./survey { Name }
+import ./state { database, FormKey, State }
+import ./survey { Name, Question }
 
 pub fn add_routes(edit router: http.Router<Text>) {
   router.read("GET /surveys/:survey_id/report", show)
@@ -22,6 +22,17 @@ fn show(_: SignedIn<Text>, request: Request, survey_id: Name) -> Report {
 }
 
 fn report_on(state: State, survey_id: Name) -> Report {
+  claim succeeds == (state.surveys.row(survey_id) is not none)
+
+  // A question counts each form that needs it repaired, once, whatever the form's status.
+  claim if succeeds and state.surveys.row(survey_id) is some(survey) {
+    every name, question in survey.questions {
+      result.questions.get(name) is some(repairs)
+        and repairs.needed_repair == state.forms.keys_in(:under(survey_id))
+          .count(key => needs_repair(state, key, name, question))
+    }
+  }
+
   survey = error.found(state.surveys.get(survey_id))
   var statuses = Map.of(Status.all, status => (Text(status.name), 0))
   var questions = Map.of(survey.questions.keys(), name => (name, Repairs {}))
@@ -36,4 +47,11 @@ fn report_on(state: State, survey_id: Name) -> Report {
   }
 
   Report { forms: state.forms.count_under(survey_id), statuses, questions }
+}
+
+// The form's answer is blank or invalid, or the search chose to change it.
+spec fn needs_repair(state: State, key: FormKey, name: Name, question: Question) -> Bool {
+  form = state.forms.row(key) else return false
+  not (form.answers.get(name) is some(answer) and question.categories.has(answer))
+    or state.findings.row(key)?.fields_to_change() is some(chosen) and chosen.has(name)
 }
