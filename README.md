@@ -81,7 +81,7 @@ form. If they've left, find their id by `GET /assistants`, and send `DELETE /ass
 | `POST /surveys/S/forms/F/confirmations` | the office | Adds to `confirmed`, and searches again if it has to |
 | `POST /surveys/S/corrections` | the office | Searches up to 500 forms that have no correction, or `?limit=`. Repeat with `?after=` its `next`, until that's null |
 | `DELETE /surveys/S/corrections` | the chief | Withdraws them all, to search afresh once every clean form is in |
-| `GET /surveys/S/report` | the office | Counts forms by status. For each question, `needed_repair` counts the forms that list it in `fields_to_change`, and `proposed` those that also found a donor |
+| `GET /surveys/S/report` | the office | Counts forms by status. For each question, `needed_repair` counts the forms that list it in `fields_to_change` or `invalid_fields`, whatever their status, and `proposed` those whose correction changes it |
 
 | A form's status | Means |
 |-|-|
@@ -122,6 +122,8 @@ what they return, is only tested.
   changed. The limit of 10,000 forms is checked after that.
 - A form is shown with its stored answers, confirmations and correction, and as `clean` only if it
   passes.
+- A question's `needed_repair` counts each of the survey's forms in which it's blank, invalid or
+  among the fields to change, exactly once, and no other form.
 - A survey is called contradictory only if no form could pass it.
 
 It's also proved that every route but `POST /login` and `GET /healthz` needs a sign-in, and that
@@ -139,9 +141,9 @@ second, and against the limit of 10,000 forms.
   have 60 overlapping rules on 9 questions, or have up to 999 categories a question. Adding
   hundreds of clean forms and rules has to leave them the same. Rules that contradict each other
   only in an intricate way can go unnoticed, as when 12 questions must all differ in 11 categories.
-- The statuses, fields to change and loans that are shown, and the report's counts. They're compared
-  with a plain model after each of a random series of submissions, confirmations, searches and
-  changes to the survey.
+- The statuses, fields to change and loans that are shown, and the report's other counts. They're
+  compared with a plain model after each of a random series of submissions, confirmations, searches
+  and changes to the survey.
 - That answers are read from and written to JSON exactly, and the lists of broken rules and invalid
   fields that are shown.
 - Sign-in itself, which routes are the chief's, and that no reply to an outsider depends on whether

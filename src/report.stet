@@ -3,6 +3,7 @@ import error
 import json { Json }
 import server/http { Request, SignedIn }
 import server/verbs { Verbs }
+import ./checking
 import ./form_view { Status }
 import ./state { database, FormKey, State }
 import ./survey { Name, Question }
@@ -11,8 +12,8 @@ pub fn add_routes(edit router: http.Router<Text>) {
   router.read("GET /surveys/:survey_id/report", show)
 }
 
-// `needed_repair` counts the forms in which the search chose this field, whether or not a donor
-// was found. `proposed` counts those that have a correction.
+// `needed_repair` counts the forms in which this field is blank or invalid, or the search chose it.
+// `proposed` counts those that have a correction, which changes every such field.
 data Repairs { needed_repair: Int = 0, proposed: Int = 0 }
 
 data Report is Json { forms: Int, statuses: Map<Text, Int>, questions: Map<Name, Repairs> }
@@ -36,17 +37,43 @@ fn report_on(state: State, survey_id: Name) -> Report {
   survey = error.found(state.surveys.get(survey_id))
   var statuses = Map.of(Status.all, status => (Text(status.name), 0))
   var questions = Map.of(survey.questions.keys(), name => (name, Repairs {}))
-  for row in state.forms.all().under(survey_id) {
-    finding = state.findings.get(row.key())
-    status = form_view.status_of(survey.value, row.value(), finding)
-    statuses.increment(status.name)
-    for name in finding?.fields_to_change() else continue {
-      questions[name].needed_repair += 1
-      if status is :proposed { questions[name].proposed += 1 }
+  keys = state.forms.keys_in(:under(survey_id))
+  for done, key in keys {
+    invariant every name, question in survey.questions {
+      questions.get(name) is some(repairs)
+        and repairs.needed_repair
+          == keys[..done].count(it => needs_repair(state, it, name, question))
     }
+
+    form = state.forms.get(key) else panic("it was just listed")
+    finding = state.findings.get(key)
+    status = form_view.status_of(survey.value, form, finding)
+    statuses.increment(status.name)
+    if status is :clean { continue }
+    var needy = Set.of(checking.invalid_fields(survey.value, form.answers))
+    if finding?.fields_to_change() is some(chosen) { needy.extend(chosen) }
+    count_form(edit questions, needy, status is :proposed)
   }
 
   Report { forms: state.forms.count_under(survey_id), statuses, questions }
+}
+
+fn count_form(edit questions: Map<Name, Repairs>, needy: Set<Name>, is_proposed: Bool) {
+  claim every name, earlier in old questions {
+    questions.get(name) is some(repairs)
+      and repairs.needed_repair == earlier.needed_repair + if needy.has(name) { 1 } else { 0 }
+  }
+
+  for name in needy {
+    invariant every other, earlier in old questions {
+      questions.get(other) is some(repairs)
+        and repairs.needed_repair
+          == earlier.needed_repair + if needy.has(other) and not _rest.has(other) { 1 } else { 0 }
+    }
+
+    questions[name].needed_repair += 1
+    if is_proposed { questions[name].proposed += 1 }
+  }
 }
 
 // The form's answer is blank or invalid, or the search chose to change it.

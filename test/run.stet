@@ -23,7 +23,7 @@ data Survey is Json { questions: Map<Text, Question>, rules: Map<Text, Rule>, do
 data Submission is Json { answers: Map<Text, Text> }
 data Form is Json { status: Text, fields_to_change: List<Text> = [] }
 data Progress is Json { proposed: Int, next: Text? }
-data Repairs { proposed: Int }
+data Repairs { needed_repair: Int, proposed: Int }
 data Report is Json { statuses: Map<Text, Int>, questions: Map<Text, Repairs> }
 
 // The questions are in a ring. After the category c, the next answer mustn't be c + 1, of 5.
@@ -135,7 +135,18 @@ fn main() {
   if report.statuses["clean"] != form_count - faulty_count { panic("a clean form is lost") }
   for q in 0..question_count {
     expected = if is_doubtful(q) { faulty_count } else { 0 }
-    if report.questions["q{q}"].proposed != expected { panic("the report is wrong about q{q}") }
+    if report.questions["q{q}"] != Repairs { needed_repair: expected, proposed: expected } {
+      panic("the report is wrong about q{q}")
+    }
+  }
+
+  // With every question replaced, each form is blank on all of them.
+  var replaced = Survey { questions: Map(), rules: Map(), donor_limit: 1 }
+  for name, question in largest_survey().questions { replaced.questions["new {name}"] = question }
+  _ = put(api, "/surveys/big", json.encode(replaced))
+  blanks = api.get_json<Report>("/surveys/big/report").questions
+  if blanks.count((_, repairs) => repairs.needed_repair == form_count) != question_count {
+    panic("the report has lost blanks")
   }
 
   // On Windows, :term is a kill.
