@@ -1,17 +1,7 @@
 # Notes
 
 ## Open questions about the spec
-- **Fewest fields, or least trusted?** The spec asks for both, and they can disagree: one trusted
-  field against two doubtful ones. The fewest fields win, and trust decides among sets of that size.
-- **What if no clean form has values that fit the smallest set?** The form waits for a donor, and
-  names the fields. The service doesn't invent a value, or change more fields to suit a donor.
-- **What counts as one loan?** One standing correction, however many fields it borrows. A correction
-  that's withdrawn gives its loan back.
-- **Can a confirmation be taken back?** No, by nobody, since the spec says "never". So a field that's
-  confirmed by mistake stays as it was answered. If the chief renames or drops a category, each
-  form that confirmed it is `impossible` until it's put back. That change could be refused instead.
-- **What should a form get when the search gives up?** It's `too_hard`, and gets nothing. It could
-  get a correction that passes but may not be the smallest, marked as such.
+None.
 
 ## What must always hold
 1. A proposed correction passes every rule, as the rules stand now.
@@ -26,6 +16,14 @@
 9. Every blank or invalid answer to a survey's question is counted in its report, exactly once.
 
 ## Other rules
+- The fewest fields win, and trust decides among sets of that size.
+- A form with no fitting donor waits. No value is invented, and no larger set is changed.
+- One standing correction is one loan, however many fields it borrows. It's given back when the
+  correction is withdrawn.
+- A confirmation can't be taken back, by anyone. Renaming or dropping a confirmed category isn't
+  refused, and each form that confirmed it is `impossible` until it's put back.
+- A `too_hard` form gets no correction. Rules that contradict each other only intricately may be
+  accepted, as README.md says.
 - After a start at which CHIEF_NAME names a chief, new or not, that account is the only chief. Every
   other becomes an assistant before any request is served, and keeps their password and tokens.
 - A start with no CHIEF_NAME, or with the name of an assistant or a former chief, changes no account.
