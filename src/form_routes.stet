@@ -147,7 +147,7 @@ fn check_questions(survey: Survey, answers: Answers) {
 fn check_confirmable(survey: Survey, form: Form, fields: Set<Name>) {
   claim succeeds == may_confirm(survey, form, fields)
 
-  invalid = checking.invalid_fields(survey, form.answers)
+  invalid = checking.invalid_fields(survey, form.current())
   for name in fields {
     if form.confirmed.has(name) { continue }
     if not survey.questions.has(name) or invalid.has(name) {
@@ -168,7 +168,7 @@ spec fn confirms_just(form: Form, earlier: Form?, fields: Set<Name>) -> Bool {
 // What's confirmed already can be repeated, even if the survey no longer has that answer.
 spec fn may_confirm(survey: Survey, form: Form, fields: Set<Name>) -> Bool {
   every name in fields {
-    form.confirmed.has(name) or is_valid(survey, form.answers, name)
+    form.confirmed.has(name) or is_valid(survey, form.current(), name)
   }
 }
 

@@ -39,7 +39,7 @@ pub fn of(state: State, key: FormKey) -> FormView? {
       and identical(view.answers, form.answers)
       and identical(view.confirmed, form.confirmed)
       and shows(view.correction, form, state.findings.row(key))
-      and if view.status is :clean { checking.passes(survey.value, form.answers) }
+      and if view.status is :clean { checking.passes(survey.value, form.current()) }
   } else {
     result is none
   }
@@ -53,8 +53,8 @@ pub fn of(state: State, key: FormKey) -> FormView? {
     answers: form.answers,
     confirmed: form.confirmed,
     status,
-    invalid_fields: checking.invalid_fields(survey.value, form.answers),
-    broken_rules: checking.broken_rules(survey.value, form.answers),
+    invalid_fields: checking.invalid_fields(survey.value, form.current()),
+    broken_rules: checking.broken_rules(survey.value, form.current()),
     fields_to_change: finding?.fields_to_change(),
     correction: correction_of(form, finding),
     loans: if status is :clean { some(state.loans(key)) } else { none },
@@ -63,7 +63,7 @@ pub fn of(state: State, key: FormKey) -> FormView? {
 
 pub fn status_of(survey: Survey, form: Form, finding: Finding?) -> Status {
   match finding {
-    none => if checking.is_clean(survey, form.answers) { :clean } else { :pending }
+    none => if checking.is_clean(survey, form.current()) { :clean } else { :pending }
     some(:proposed(_)) => :proposed
     some(:no_donor(_)) => :no_donor
     some(:impossible) => :impossible
@@ -77,7 +77,7 @@ spec fn shows(view: CorrectionView?, form: Form, finding: Finding?) -> Bool {
   view is some(shown)
     and shown.donor == stored.donor
     and identical(shown.changes, stored.changes)
-    and stored.gives(form.answers, shown.answers)
+    and stored.gives(form.current(), shown.answers)
 }
 
 fn correction_of(form: Form, finding: Finding?) -> CorrectionView? {
@@ -87,6 +87,6 @@ fn correction_of(form: Form, finding: Finding?) -> CorrectionView? {
   CorrectionView {
     donor: correction.donor,
     changes: correction.changes,
-    answers: correction.applied_to(form.answers),
+    answers: correction.applied_to(form.current()),
   }
 }

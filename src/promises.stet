@@ -34,21 +34,21 @@ spec fn borrows(key: FormKey, finding: Finding, donor: FormKey) -> Bool {
 pub spec fn State.is_smallest(self, key: FormKey, finding: Finding) -> Bool {
   survey = @surveys.row(key.0) else return false
   form = @forms.row(key) else return false
-  finding.is_smallest(survey.value, form.answers, form.confirmed)
+  finding.is_smallest(survey.value, form.current(), form.confirmed)
 }
 
 spec fn State.is_good(self, key: FormKey, correction: Correction) -> Bool {
   survey = @surveys.row(key.0) else return false
   form = @forms.row(key) else return false
   donor = @forms.row((key.0, correction.donor)) else return false
-  passes_every_rule(survey.value, form.answers, correction)
+  passes_every_rule(survey.value, form.current(), correction)
     and spares(form.confirmed, correction)
-    and is_borrowed(survey.value, donor.answers, correction)
+    and is_borrowed(survey.value, donor.current(), correction)
 }
 
-spec fn passes_every_rule(survey: Survey, original: Answers, correction: Correction) -> Bool {
+spec fn passes_every_rule(survey: Survey, answers: Answers, correction: Correction) -> Bool {
   every corrected: Answers {
-    if correction.gives(original, corrected) { checking.passes(survey, corrected) }
+    if correction.gives(answers, corrected) { checking.passes(survey, corrected) }
   }
 }
 

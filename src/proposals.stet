@@ -29,7 +29,7 @@ pub type Batch {
   claim every searched in @forms { searched.is_smallest(@survey.value) }
 
 spec fn Searched.is_smallest(self, survey: Survey) -> Bool {
-  @finding.is_smallest(survey, @form.answers, @form.confirmed)
+  @finding.is_smallest(survey, @form.current(), @form.confirmed)
 }
 
 // What a search rested on has changed since.
@@ -77,7 +77,7 @@ fn search_forms(
   for (form_id, form) in waiting {
     if steps >= max_steps or selection is :page(_, limit) and forms.size == limit { break }
     var budget = Budget { steps_left: steps_per_form }
-    finding = repairer.repair(form.answers, form.confirmed, edit budget)
+    finding = repairer.repair(form.current(), form.confirmed, edit budget)
     forms.push(Searched { form_id, form, finding })
     steps += budget.steps_spent
   }
@@ -101,7 +101,7 @@ fn waiting_forms(
 
   var waiting = List<(Name, Form)>()
   for row in rows {
-    if state.has_correction(row.key()) or checking.is_clean(survey, row.value().answers) {
+    if state.has_correction(row.key()) or checking.is_clean(survey, row.value().current()) {
       continue
     }
 
@@ -117,8 +117,8 @@ fn repairer_for(state: State, survey_id: Name, survey: Survey) -> Repairer {
 
   var repairer = Repairer(survey)
   for row in state.forms.all().under(survey_id) {
-    if checking.is_clean(survey, row.value().answers) {
-      repairer.add_donor(row.key().1, row.value().answers, state.loans(row.key()))
+    if checking.is_clean(survey, row.value().current()) {
+      repairer.add_donor(row.key().1, row.value().current(), state.loans(row.key()))
     }
   }
 
@@ -134,7 +134,12 @@ fn save(edit state: State, batch: Batch) {
     if state.forms.get(key) != form or state.has_correction(key) { fail Stale {} }
     proof if state.surveys.row(key.0) is some(survey) and state.forms.row(key) is some(stored) {
       repair.stays_smallest(
-        finding, batch.survey.value, form.answers, form.confirmed, survey.value, stored.answers,
+        finding,
+        batch.survey.value,
+        form.current(),
+        form.confirmed,
+        survey.value,
+        stored.current(),
         stored.confirmed,
       )
     }

@@ -39,10 +39,10 @@ pub fn is_contradictory(survey: Survey) -> Bool {
 // `changes` has the new answer for each field that's changed, all from the form `donor`.
 pub data Correction { donor: Name, changes: Answers }
 
-// Whether `corrected` has the changes, and the original answer everywhere else.
-pub spec fn Correction.gives(self, original: Answers, corrected: Answers) -> Bool {
+// Whether `corrected` has the changes, and the form's own answer everywhere else.
+pub spec fn Correction.gives(self, answers: Answers, corrected: Answers) -> Bool {
   every name: Name {
-    corrected.get(name) == if @changes.has(name) { @changes.get(name) } else { original.get(name) }
+    corrected.get(name) == if @changes.has(name) { @changes.get(name) } else { answers.get(name) }
   }
 }
 

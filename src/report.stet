@@ -50,7 +50,7 @@ fn report_on(state: State, survey_id: Name) -> Report {
     status = form_view.status_of(survey.value, form, finding)
     statuses.increment(status.name)
     if status is :clean { continue }
-    var needy = Set.of(checking.invalid_fields(survey.value, form.answers))
+    var needy = Set.of(checking.invalid_fields(survey.value, form.current()))
     if finding?.fields_to_change() is some(chosen) { needy.extend(chosen) }
     count_form(edit questions, needy, status is :proposed)
   }
@@ -79,6 +79,6 @@ fn count_form(edit questions: Map<Name, Repairs>, needy: Set<Name>, is_proposed:
 // The form's answer is blank or invalid, or the search chose to change it.
 spec fn needs_repair(state: State, key: FormKey, name: Name, question: Question) -> Bool {
   form = state.forms.row(key) else return false
-  not (form.answers.get(name) is some(answer) and question.categories.has(answer))
+  not (form.current().get(name) is some(answer) and question.categories.has(answer))
     or state.findings.row(key)?.fields_to_change() is some(chosen) and chosen.has(name)
 }

@@ -1,7 +1,8 @@
 // A small survey that several files' tests share.
 import json
-import ./checking { Answers }
-import ./survey { Survey }
+import ./checking { Answer, Answers }
+import ./revision { Reason, Revision, RevisionNumber }
+import ./survey { Name, Survey }
 
 pub const business_json = `
   {
@@ -34,4 +35,14 @@ pub fn answers_of(line: Str) -> Answers {
   }
 
   answers
+}
+
+// The line is as for `answers_of`, but "-" leaves a question alone, and "null" makes it blank.
+pub fn revision_of(number: RevisionNumber, reason: Reason, line: Str) -> Revision {
+  var answers = Map<Name, Answer?>()
+  for name, word in answers_of(line) {
+    answers[name] = if word == "null" { none } else { word }
+  }
+
+  Revision { number, reason, answers, by: "ann", at: Moment.epoch() }
 }

@@ -6,6 +6,7 @@ import server/saved_state { Tx }
 import server/store
 import ./checking { Answers }
 import ./repair { Correction, Finding }
+import ./revision { Revision, Revisions }
 import ./survey { Name, Survey }
 
 pub const assistant_role = 0
@@ -17,8 +18,48 @@ const max_forms_per_survey = 10_000
 // The survey's id, and then the form's.
 pub type FormKey = (Name, Name)
 
-// `confirmed` is the fields whose answers the respondent has confirmed.
-pub data Form { answers: Answers, confirmed: Set<Name> = Set() }
+pub data Form {
+  answers: Answers,              // as they were submitted
+  confirmed: Set<Name> = Set(),  // the fields whose answers the respondent has confirmed
+  revisions: Revisions = [],
+  // The current answers, once a revision has changed one. Every search reads every form's, so
+  // they're kept and not worked out.
+  revised: Answers? = none,
+}
+
+// The original answers with the revisions applied. Checks, searches and corrections go by these.
+pub fn Form.current(self) -> read Answers {
+  if @revised is some(answers) { answers } else { @answers }
+}
+
+// Returns true if it changes an answer. `State.confirm` does a call-back's confirming.
+fn Form.add_revision(edit self, take revision: Revision) -> Bool {
+  answers = revision.applied_to(@current())
+  is_changed = answers != @current()
+  if is_changed { @revised = answers }
+  @revisions.push(Frozen.of(revision))
+  is_changed
+}
+
+// Whether it has all of the earlier revisions, and just what the later ones make of the answers.
+fn Form.is_revision_of(self, earlier: Form) -> Bool {
+  if @revisions.first_items(earlier.revisions.size) != earlier.revisions[..] { return false }
+  var answers = copy earlier.current()
+  for at in earlier.revisions.size..@revisions.size {
+    if @revisions[at].number != at + 1 { return false }
+    answers = @revisions[at].applied_to(answers)
+  }
+
+  answers == @current()
+}
+
+// Whether it has each answer that was confirmed earlier, unless a call-back has replaced it since.
+fn Form.respects_confirmed(self, earlier: Form) -> Bool {
+  earlier.confirmed.all(name => {
+    @current().get(name) == earlier.current().get(name)
+      or @revisions.any(it => it.number > earlier.revisions.size and it.confirms(name))
+  })
+}
 
 pub data FindingIndexes { donor: store.Index<FormKey> }
 
@@ -149,7 +190,12 @@ pub fn State.confirm(edit self, key: FormKey, fields: Set<Name>) {
       and @surveys.row(key.0) is some(survey)
       and @forms.row(key) is some(earlier) {
     repair.stays_smallest(
-      finding, survey.value, earlier.answers, earlier.confirmed, survey.value, form.answers,
+      finding,
+      survey.value,
+      earlier.current(),
+      earlier.confirmed,
+      survey.value,
+      form.current(),
       form.confirmed,
     )
   }
@@ -165,10 +211,10 @@ fn State.is_sound(self, key: FormKey, correction: Correction) -> Bool {
   survey = @surveys.get(key.0) else return false
   form = @forms.get(key) else return false
   donor = @forms.get((key.0, correction.donor)) else return false
-  checking.is_clean(survey.value, correction.applied_to(form.answers))
+  checking.is_clean(survey.value, correction.applied_to(form.current()))
     and not correction.alters_any(form.confirmed)
-    and checking.is_clean(survey.value, donor.answers)
-    and correction.changes.all((name, answer) => donor.answers.get(name) == answer)
+    and checking.is_clean(survey.value, donor.current())
+    and correction.changes.all((name, answer) => donor.current().get(name) == answer)
 }
 
 fn State.alters_confirmed(self, key: FormKey) -> Bool {
@@ -199,12 +245,26 @@ pub State is saved_state.Stored {
 
     tx.guard_rule("the original answers are kept exactly", answers_are_kept)
 
+    revisions_are_applied = forms.all_changes(before.forms, (_, old_form, new_form) => {
+      form = new_form else return true
+      form.is_revision_of(old_form else Form { ..form, revisions: [], revised: none })
+    })
+
+    tx.guard_rule("revisions are kept, and give the current answers", revisions_are_applied)
+
     confirmations_are_kept = forms.all_changes(before.forms, (_, old_form, new_form) => {
       earlier = old_form else return true
       new_form is some(form) and form.confirmed.has_all(earlier.confirmed)
     })
 
     tx.guard_rule("a confirmed field stays confirmed", confirmations_are_kept)
+
+    only_by_call_back = forms.all_changes(before.forms, (_, old_form, new_form) => {
+      earlier = old_form else return true
+      new_form is some(form) and form.respects_confirmed(earlier)
+    })
+
+    tx.guard_rule("a confirmed answer changes only by a call-back", only_by_call_back)
 
     // A new correction could break this, and so could a new confirmation.
     spares_confirmed = findings.all_changes(

@@ -1,6 +1,7 @@
 // These tests break each rule in `State.rules` on purpose. The routes never do, so nothing else
 // would notice if a rule were weakened or removed.
-import ./samples { answers_of, business }
+import ./revision { Reason }
+import ./samples { answers_of, business, revision_of }
 
 // Returns the name of the rule that stops someone with `role` from making this edit, if one does.
 fn refusal(before: State, role: Int, make_edit: fn(edit State)) -> Text? {
@@ -123,4 +124,52 @@ test "a correction never alters a confirmed field, whichever comes first" {
   proposed.propose("a", "- one", "clean")
   expect refusal(proposed, 0, state => state.forms.put(("s", "a"), confirmed_form("boats"))) == rule
   expect refusal(proposed, 0, state => state.forms.put(("s", "a"), confirmed_form("staff"))) is none
+}
+
+fn Form.after(self, reason: Reason, line: Str) -> Form {
+  var form = copy self
+  _ = form.add_revision(revision_of(@revisions.size + 1, reason, line))
+  form
+}
+
+test "revisions replace, add and remove answers in order, and leave the original" {
+  form = form_of("fishing none - low north")
+    .after(:keying_slip, "- one few null")
+    .after(:call_back, "- several")
+  expect form.current() == answers_of("fishing several few - north")
+  expect form.answers == answers_of("fishing none - low north")
+}
+
+test "revisions are kept, and give the current answers" {
+  original = form_of("fishing none few low north")
+  stored = original.after(:keying_slip, "- one")
+  next = stored.after(:keying_slip, "- - many")
+  var before = office()
+  before.forms.put(("s", "a"), stored)
+  expect refusal(before, 0, state => state.forms.put(("s", "a"), next)) is none
+
+  (id, form) = each(
+    ("a", Form { ..stored, revisions: [] }),
+    ("a", original.after(:call_back, "- one")),
+    ("a", Form { ..stored, revised: next.revised }),
+    ("a", Form { ..next, revised: stored.revised }),
+    ("a", Form { ..stored, revisions: stored.revisions + stored.revisions }),
+    ("new", Form { ..original, revised: stored.revised }),
+  )
+
+  expect refusal(before, chief_role, state => state.forms.put(("s", id), form))
+    == "revisions are kept, and give the current answers"
+}
+
+test "a confirmed answer changes only by a call-back" {
+  stored = confirmed_form("boats").after(:call_back, "- one")
+  var before = office()
+  before.forms.put(("s", "a"), stored)
+  for form in [stored.after(:call_back, "- several"), stored.after(:keying_slip, "- one many")] {
+    expect refusal(before, 0, state => state.forms.put(("s", "a"), form)) is none
+  }
+
+  slipped = stored.after(:keying_slip, each("- several", "- null"))
+  expect refusal(before, chief_role, state => state.forms.put(("s", "a"), slipped))
+    == "a confirmed answer changes only by a call-back"
 }
