@@ -58,6 +58,10 @@ pub fn Correction.alters_any(self, fields: Set<Name>) -> Bool {
   @changes.any((name, _) => fields.has(name))
 }
 
+pub fn Correction.has_values_of(self, donor: Answers) -> Bool {
+  @changes.all((name, answer) => donor.get(name) == answer)
+}
+
 // What the search found for a form that isn't clean.
 pub type Finding =
   | proposed(Correction)

@@ -204,6 +204,35 @@ pub fn State.confirm(edit self, key: FormKey, fields: Set<Name>) {
   @forms.put(key, form)
 }
 
+// Stores the form's next revision, and withdraws whatever rested on an answer that it replaces.
+// Returns the ids of the other forms that lose their corrections, in order.
+pub fn State.revise(edit self, key: FormKey, take revision: Revision) -> List<Name> {
+  claim @may_follow(old self)
+
+  survey = @surveys.get(key.0) else panic("a form has a survey")
+  var form = @forms.get(key) else panic("only a stored form is revised")
+  confirmed = Set.of(revision.answers.keys().filter(name => revision.confirms(name)))
+  var spoiled = List<FormKey>()
+  if form.add_revision(revision) {
+    @withdraw(key)
+    spoiled = @spoiled_loans(survey.value, key, form.current())
+    for borrower in spoiled { @withdraw(borrower) }
+  }
+
+  @forms.put(key, form)
+  @confirm(key, confirmed)
+  spoiled.map(borrower => borrower.1)
+}
+
+// Returns the forms that borrow from `donor`, but couldn't if it had these answers.
+fn State.spoiled_loans(self, survey: Survey, donor: FormKey, answers: Answers) -> List<FormKey> {
+  loans = @findings.all_with_key(it => it.donor, donor).keys()
+  if not checking.is_clean(survey, answers) { return loans }
+  loans.filter(key => {
+    @findings.get(key) is some(:proposed(correction)) and not correction.has_values_of(answers)
+  })
+}
+
 // The search only proposes. This decides, and shares no code with it.
 fn State.is_sound(self, key: FormKey, correction: Correction) -> Bool {
   claim result == @is_good(key, correction)
@@ -214,7 +243,15 @@ fn State.is_sound(self, key: FormKey, correction: Correction) -> Bool {
   checking.is_clean(survey.value, correction.applied_to(form.current()))
     and not correction.alters_any(form.confirmed)
     and checking.is_clean(survey.value, donor.current())
-    and correction.changes.all((name, answer) => donor.current().get(name) == answer)
+    and correction.has_values_of(donor.current())
+}
+
+// Whether the form's own correction, and each that borrows from it, suits its current answers.
+fn State.supports_corrections(self, key: FormKey) -> Bool {
+  survey = @surveys.get(key.0) else return true
+  form = @forms.get(key) else return true
+  if @findings.get(key) is some(:proposed(own)) and not @is_sound(key, own) { return false }
+  @spoiled_loans(survey.value, key, form.current()).is_empty()
 }
 
 fn State.alters_confirmed(self, key: FormKey) -> Bool {
@@ -279,6 +316,12 @@ pub State is saved_state.Stored {
     })
 
     tx.guard_rule("a correction passes every rule, with a clean form's answers", are_sound)
+
+    are_current = forms.all_changes(before.forms, (key, old_form, new_form) => {
+      old_form?.revised == new_form?.revised or after.supports_corrections(key)
+    })
+
+    tx.guard_rule("no correction rests on a replaced answer", are_current)
 
     within_limit = findings.all_changes(before.findings, (key, _, finding) => {
       some(:proposed(correction)) = finding else return true

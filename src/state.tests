@@ -173,3 +173,50 @@ test "a confirmed answer changes only by a call-back" {
   expect refusal(before, chief_role, state => state.forms.put(("s", "a"), slipped))
     == "a confirmed answer changes only by a call-back"
 }
+
+// Form a borrows its boats from "clean", and b its boats and its island.
+fn lending_office() -> State {
+  var state = office()
+  state.propose("b", "- one - - south", "clean")
+  state.propose("a", "- one", "clean")
+  state
+}
+
+test "no correction rests on a replaced answer" {
+  (id, line) = each(("clean", "- several"), ("clean", "- - none"), ("a", "- - none"))
+  before = lending_office()
+  form = (try before.forms.get(("s", id))).after(:keying_slip, line)
+  expect refusal(before, chief_role, state => state.forms.put(("s", id), form))
+    == "no correction rests on a replaced answer"
+
+  revision = revision_of(1, :keying_slip, line)
+  expect refusal(before, 0, state => _ = state.revise(("s", id), revision)) is none
+}
+
+test "revising a donor withdraws just the corrections that it can no longer lend to" {
+  (line, withdrawn): (Str, List<Name>) = each(
+    ("- one few", []),
+    ("- - - - north", ["b"]),
+    ("- several", ["a", "b"]),
+    ("- - null", ["a", "b"]),  // It has their values, but isn't clean.
+  )
+
+  var state = lending_office()
+  expect state.revise(("s", "clean"), revision_of(1, :keying_slip, line)) == withdrawn
+  for id in ["a", "b"] {
+    expect state.has_correction(("s", id)) == not withdrawn.has(id)
+  }
+}
+
+test "a form keeps its correction unless an answer changes, or a changed field is confirmed" {
+  (reason, line, is_kept) = each(
+    (Reason.keying_slip, "fishing none", true),
+    (Reason.call_back, "fishing", true),
+    (Reason.call_back, "- none", false),
+    (Reason.keying_slip, "- - many", false),
+  )
+
+  var state = lending_office()
+  expect state.revise(("s", "a"), revision_of(1, reason, line)).is_empty()
+  expect state.has_correction(("s", "a")) == is_kept and state.has_correction(("s", "b"))
+}
