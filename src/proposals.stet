@@ -1,7 +1,8 @@
 // Searching for stored forms' corrections, and saving what's found.
 //
 // A search can be long, so it runs on a snapshot, in its survey's turn, while other requests go on.
-// If one of its forms gains a confirmation meanwhile, it's done again.
+// If one of its forms gains a confirmation meanwhile, or a revision spoils one of its loans, it's
+// done again.
 import error
 import server/http { Request, SignedIn }
 import ./repair { Finding, Repairer, steps_per_form }
@@ -131,8 +132,15 @@ fn save(edit state: State, batch: Batch) {
   if state.surveys.get(batch.survey_id) != batch.survey { fail Stale {} }
   for Searched { form_id, form, finding } in batch.forms {
     key = (batch.survey_id, form_id)
-    if state.forms.get(key) != form or state.has_correction(key) { fail Stale {} }
-    proof if state.surveys.row(key.0) is some(survey) and state.forms.row(key) is some(stored) {
+    stored = state.forms.get(key) else panic("no form is removed")
+
+    // The revision would have withdrawn this finding, and its own request searches the form. To
+    // start again would let a run of call-backs hold up the batch, since a clean form waits for no
+    // turn.
+    if stored.current() != form.current() { continue }
+    if stored.confirmed != form.confirmed or state.has_correction(key) { fail Stale {} }
+    if is_spoiled(state, batch, finding) { fail Stale {} }
+    proof if state.surveys.row(key.0) is some(survey) {
       repair.stays_smallest(
         finding,
         batch.survey.value,
@@ -146,4 +154,12 @@ fn save(edit state: State, batch: Batch) {
 
     if not state.record(key, finding) { fail Stale {} }
   }
+}
+
+// Whether the finding's donor has been revised, and can no longer lend what it borrows.
+fn is_spoiled(state: State, batch: Batch, finding: Finding) -> Bool {
+  :proposed(correction) = finding else return false
+  donor = state.forms.get((batch.survey_id, correction.donor)) else panic("no form is removed")
+  answers = donor.revised else return false
+  not (correction.has_values_of(answers) and checking.is_clean(batch.survey.value, answers))
 }

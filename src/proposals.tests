@@ -1,4 +1,4 @@
-import ./samples { answers_of, business }
+import ./samples { answers_of, business, revision_of }
 
 fn office() -> State {
   var state = State()
@@ -34,4 +34,22 @@ test "a batch isn't saved once its survey, its form or its donor's loans have ch
   }
 
   expect save(edit state, batch) fails Stale {}
+}
+
+test "a batch is saved after its donor is revised, only if that can still lend what's borrowed" {
+  (line, is_saved) = each(("- - few", true), ("- several", false), ("- - none", false))
+  var state = office()
+  batch = search_forms(state, "s", :one("a"))
+  _ = state.revise(("s", "donor"), revision_of(1, :keying_slip, line))
+  if is_saved { save(edit state, batch) } else { expect save(edit state, batch) fails Stale {} }
+  expect state.has_correction(("s", "a")) == is_saved
+}
+
+test "a batch leaves out a form whose answers have been revised, and saves the rest" {
+  var state = office()
+  batch = search_forms(state, "s", :page(none, 500))
+  _ = state.revise(("s", "a"), revision_of(1, :keying_slip, each("- one", "- - many")))
+  _ = state.revise(("s", "ab"), revision_of(1, :keying_slip, "- none"))  // This changes nothing.
+  save(edit state, batch)
+  expect not state.findings.has(("s", "a")) and state.has_correction(("s", "ab"))
 }
