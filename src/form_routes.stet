@@ -43,7 +43,7 @@ fn show(_: SignedIn<Text>, survey_id: Name, form_id: Name) -> FormView {
   view_of(survey_id, form_id)
 }
 
-fn view_of(survey_id: Name, form_id: Name) -> FormView {
+pub fn view_of(survey_id: Name, form_id: Name) -> FormView {
   error.found(form_view.of(database.state().value, (survey_id, form_id)))
 }
 
@@ -92,7 +92,7 @@ fn save_submission(edit state: State, key: FormKey, sent: Submission) -> Bool {
   survey = error.found(state.surveys.get(key.0))
   stored = state.forms.get(key)
   if stored is none {
-    check_questions(survey.value, sent.answers)
+    check_questions(survey.value, sent.answers.keys())
     state.add_form(key, sent.answers)
   } else if stored?.answers != sent.answers {
     fail error.conflict("that form was submitted with other answers", code: "already_submitted")
@@ -132,8 +132,8 @@ fn save_confirmation(edit state: State, key: FormKey, fields: Set<Name>) {
 }
 
 // A misspelled question would count as a blank, and its real answer would be replaced.
-fn check_questions(survey: Survey, answers: Answers) {
-  for name, _ in answers {
+pub fn check_questions(survey: Survey, names: [Name]) {
+  for name in names {
     if not survey.questions.has(name) {
       fail error.with_field(
         error.bad_request("isn't one of the survey's questions"),

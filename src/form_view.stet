@@ -2,6 +2,7 @@
 import json { Json }
 import ./checking { Answers }
 import ./repair { Finding }
+import ./revision { Revisions }
 import ./state { Form, FormKey, State }
 import ./survey { Name, Survey }
 
@@ -20,6 +21,8 @@ pub data CorrectionView { donor: Name, changes: Answers, answers: Answers }
 pub data FormView {
   id: Name,
   answers: Answers,
+  current_answers: Answers?,  // for a revised form
+  revisions: Revisions?,      // for a revised form
   confirmed: Set<Name>,
   status: Status,
   invalid_fields: List<Name>,
@@ -48,9 +51,12 @@ pub fn of(state: State, key: FormKey) -> FormView? {
   form = try state.forms.get(key)
   finding = state.findings.get(key)
   status = status_of(survey.value, form, finding)
+  is_revised = not form.revisions.is_empty()
   FormView {
     id: key.1,
     answers: form.answers,
+    current_answers: if is_revised { some(form.current()) } else { none },
+    revisions: if is_revised { some(form.revisions) } else { none },
     confirmed: form.confirmed,
     status,
     invalid_fields: checking.invalid_fields(survey.value, form.current()),

@@ -15,6 +15,7 @@ import ./correction_routes
 import ./form_routes
 import ./proposals
 import ./report
+import ./revision_routes
 import ./state { chief_role, database, State }
 import ./survey_routes
 import ./turns
@@ -38,6 +39,7 @@ fn add_routes(edit router: http.Router<Text>) {
   // These may check every form of a survey, which takes seconds at the largest sizes.
   router.with(http.Options { time_limit: 2m }, group => {
     form_routes.add_routes(edit group)
+    revision_routes.add_routes(edit group)
     correction_routes.add_routes(edit group)
     report.add_routes(edit group)
   })
@@ -56,7 +58,7 @@ fn main() {
   http_config = http.Config {
     max_body: 256 << 10,
     staff_role: chief_role,
-    logged_params: ["survey_id", "form_id", "assistant_id"],
+    logged_params: ["survey_id", "form_id", "number", "assistant_id"],
   }
 
   // Check the settings first, since opening the data may upgrade it, and that can't be undone.

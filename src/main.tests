@@ -4,10 +4,12 @@ import random { Rng }
 import tasks
 import server/access_test { Customer }
 import server/request_search
-import server/scenarios { Reply, TestClient, anonymous, as_user, kill, set_disk_fault, start }
+import server/scenarios { Reply, TestClient, anonymous, as_user, kill, set_disk_fault, start, wait }
 import server/two_worlds
+import ./checking { Answers }
 import ./plain_accounts { PlainAccounts }
 import ./plain_office { PlainForm, PlainOffice, PlainReport }
+import ./revision { Revision }
 import ./samples { answers_of, business, business_json }
 import ./survey { Name }
 import ./worlds
@@ -684,6 +686,201 @@ test "whatever fails, an acknowledged form is kept and a retry doesn't borrow tw
   })
 }
 
+// From here on, forms of `small_survey` are written as "fishing one no", and "-" is a blank.
+fn small_answers(line: Str) -> Text {
+  names: List<Str> = ["sector", "boats", "vat"]
+  var answers = Map<Text, Text>()
+  for at, word in line.split(' ').list() {
+    if word != "-" { answers[names[at]] = word }
+  }
+
+  json.encode(answers)
+}
+
+fn submit_small(client: TestClient, id: Str, line: Str, confirmed: Str = "[]") -> Reply {
+  client.put(
+    "/surveys/s/forms/{id}",
+    "\{\"answers\":{small_answers(line)},\"confirmed\":{confirmed}}",
+  )
+}
+
+fn get_small(client: TestClient, id: Str) -> Reply { client.get("/surveys/s/forms/{id}") }
+
+fn revise(client: TestClient, id: Str, number: Int, reason: Str, answers: Str) -> Reply {
+  body = "\{\"reason\":\"{reason}\",\"answers\":{answers}}"
+  client.put("/surveys/s/forms/{id}/revisions/{number}", body)
+}
+
+fn search_small(client: TestClient) {
+  expect client.post("/surveys/s/corrections", "").status() == 200
+}
+
+// Sums up each form, as in "F1 clean, F2 borrows boats one from F1".
+fn statuses(client: TestClient) -> Text {
+  listed_forms(client, "/surveys/s/forms")
+    .map(form => {
+      correction = form.correction else return "{form.id} {form.status}"
+      values = correction.changes.map((name, answer) => "{name} {answer}").join(" and ")
+      "{form.id} borrows {values} from {correction.donor}"
+    })
+    .join(", ")
+}
+
+// Runs a scene with the chief and an assistant, once `small_survey` is stored as "s" with four
+// forms.
+fn with_four_forms(scene: fn(TestClient, TestClient)) {
+  with_office((chief, ann) => {
+    _ = chief.put("/surveys/s", small_survey)
+    for at, line in ["fishing one no", "fishing none no", "retail none -", "fishing none yes"] {
+      expect submit_small(ann, "F{at + 1}", line).status() == 201
+    }
+
+    expect statuses(ann)
+      == "F1 clean, F2 borrows boats one from F1, F3 borrows vat no from F1, F4 no_donor"
+    scene(chief, ann)
+  })
+}
+
+test "call-backs and keying slips revise forms, and the corrections follow" with scenarios {
+  with_four_forms((chief, ann) => {
+    // A call-back makes F2 clean, and then it lends.
+    called = revise(ann, "F2", 1, "call_back", `{"boats":"several"}`)
+    expect called.status() == 201 and called.json_at("withdrawn") == "[]"
+    expect called.json_at("answers") == small_answers("fishing none no")
+    expect called.json_at("current_answers") == small_answers("fishing several no")
+    expect called.json_at("confirmed") == `["boats"]` and called.text_at("status") == "clean"
+    expect called.int_at("revisions.size") == 1 and called.text_at("revisions.0.by") == "ann"
+    expect get_small(ann, "F1").int_at("loans") == 1
+    expect statuses(ann) == "F1 clean, F2 clean, F3 borrows vat no from F1, F4 no_donor"
+    search_small(ann)
+    expect statuses(ann).ends_with("F4 borrows boats several from F2")
+
+    // Nothing overwrites it.
+    again = revise(ann, "F2", 1, "call_back", `{"boats":"several"}`)
+    expect again.status() == 200 and again.json_at("revisions") == called.json_at("revisions")
+    for number in [1, 3] {
+      expect revise(ann, "F2", number, "call_back", `{"boats":"one"}`).status() == 409
+    }
+
+    resent = submit_small(ann, "F2", "fishing none no")
+    expect resent.status() == 200 and resent.text_at("status") == "clean"
+    expect submit_small(ann, "F2", "fishing several no").status() == 409
+
+    // F3's correction lasts as long as F1 has the value that it borrows.
+    slip = revise(ann, "F1", 1, "keying_slip", `{"boats":"several"}`)
+    expect slip.json_at("confirmed") == "[]" and slip.json_at("withdrawn") == "[]"
+    expect statuses(ann).starts_with("F1 clean, F2 clean, F3 borrows vat no from F1")
+    second_slip = revise(ann, "F1", 2, "keying_slip", `{"vat":"yes"}`)
+    expect second_slip.json_at("withdrawn") == `["F3"]` and second_slip.int_at("loans") == 0
+    expect statuses(ann).contains("F3 pending")
+    search_small(ann)
+    expect statuses(ann).contains("F3 borrows vat yes from F1")
+
+    // Only a call-back changes a confirmed answer.
+    expect revise(ann, "F2", 2, "keying_slip", `{"boats":"one"}`).status() == 409
+    called_again = revise(ann, "F2", 2, "call_back", `{"boats":"none"}`)
+    expect called_again.status() == 201 and called_again.json_at("withdrawn") == `["F4"]`
+    expect called_again.text_at("status") == "no_donor"
+    expect called_again.json_at("fields_to_change") == `["sector"]`
+
+    // A form that isn't clean lends nothing, not even the answers that it still has.
+    blanked = revise(ann, "F1", 3, "keying_slip", `{"boats":null}`)
+    expect blanked.text_at("status") == "no_donor" and blanked.json_at("withdrawn") == `["F3"]`
+    expect blanked.json_at("current_answers") == small_answers("fishing - yes")
+    expect revise(ann, "F3", 1, "call_back", `{"vat":"yes"}`).text_at("status") == "clean"
+    search_small(ann)
+    expect statuses(ann) == "F1 no_donor, F2 borrows sector retail from F3, F3 clean, F4 no_donor"
+
+    // The revisions outlast their author, a change to the survey and a crash.
+    kept = histories(chief)
+    expect chief.delete("/assistants/{assistants_of(chief)[0].id}").status() == 204
+    _ = chief.put("/surveys/s", small_survey.replace(`"donor_limit": 2`, `"donor_limit": 3`))
+    kill()
+    start([])
+    expect histories(chief) == kept and kept[0].revisions[2].by == "ann"
+    expect statuses(chief) == "F1 pending, F2 pending, F3 clean, F4 pending"
+  })
+}
+
+data History { answers: Answers, current_answers: Answers?, revisions: List<Revision> = [] }
+data Histories is Json { forms: List<History> }
+
+fn histories(client: TestClient) -> List<History> {
+  json.decode<Histories>(client.get("/surveys/s/forms").body).forms
+}
+
+test "a revision is shown as it was sent, and only a revised form shows any" with scenarios {
+  with_four_forms((chief, ann) => {
+    wait(1h)
+    sent = `{"vat":null,"boats":" Two "}`
+    reply = revise(chief, "F2", 1, "keying_slip", sent)
+    at = reply.text_at("revisions.0.at")
+    expect at.starts_with("2027-03-01T10:0") and at.ends_with("Z")
+    expect reply.json_at("revisions")
+      == `[{"number":1,"reason":"keying_slip","answers":`
+        + "{sent},\"by\":\"chief\",\"at\":\"{at}\"}]"
+    expect reply.json_at("invalid_fields") == `["boats","vat"]`
+    expect reply.body == get_small(ann, "F2").body.trim_suffix("}") + `,"withdrawn":[]}`
+
+    expect get_small(ann, "F1").body
+      == `{"id":"F1","answers":{"sector":"fishing","boats":"one","vat":"no"},"confirmed":[],`
+        + `"status":"clean","invalid_fields":[],"broken_rules":[],"loans":2}`
+  })
+}
+
+test "a refused revision stores nothing, and a form has up to fifty" with scenarios {
+  with_four_forms((_, ann) => {
+    before = ann.get("/surveys/s/forms").body
+    bad_bodies: List<(Text, Text)> = [
+      ("call_back", `{"vat":"no","boats":"two"}`),
+      ("call_back", `{"boats":null}`),
+      ("call_back", `{"staff":"few"}`),
+      ("keying_slip", `{"staff":"few"}`),
+      ("keying_slip", `{"staff":null}`),
+      ("keying_slip", `{"vat":"no","vat":null}`),
+      ("keying_slip", small_answers("x".repeat(201))),
+      ("keying_slip", `{}`),
+      ("guess", `{"vat":"no"}`),
+    ]
+
+    for (reason, answers) in bad_bodies {
+      expect revise(ann, "F4", 1, reason, answers).status() == 400
+    }
+
+    good = `{"vat":"yes"}`
+    expect revise(ann, "F9", 1, "keying_slip", good).status() == 404
+    expect revise(anonymous(), "F4", 1, "keying_slip", good).status() == 401
+    for number in [Int.min_value(), -1, 0, 2, 51, Int.max_value()] {
+      expect revise(ann, "F4", number, "keying_slip", good).status() == 409
+    }
+
+    expect ann.get("/surveys/s/forms").body == before
+
+    for number in 1..=50 {
+      expect revise(ann, "F4", number, "keying_slip", good).status() == 201
+    }
+
+    expect revise(ann, "F4", 51, "keying_slip", good).status() == 409
+    expect revise(ann, "F4", 50, "keying_slip", good).status() == 200
+  })
+}
+
+test "a stored revision can be sent again, whatever has changed since" with scenarios {
+  with_four_forms((chief, ann) => {
+    first = revise(ann, "F1", 1, "keying_slip", `{"boats":"several","vat":"yes"}`)
+    expect first.json_at("withdrawn") == `["F2","F3"]`
+    _ = revise(ann, "F1", 2, "call_back", `{"boats":"one"}`)
+    _ = chief.put("/surveys/s", small_survey.replace(`"vat"`, `"tax"`))
+    kept = histories(ann)
+
+    again = revise(chief, "F1", 1, "keying_slip", `{"vat":"yes","boats":"several"}`)
+    expect again.status() == 200 and again.json_at("withdrawn") == "[]"
+    expect again.text_at("status") == "no_donor"  // It was pending, so it's searched.
+    expect revise(ann, "F1", 2, "keying_slip", `{"boats":"one"}`).status() == 409
+    expect histories(ann) == kept
+  })
+}
+
 // The next two tests find each route by themselves, and start from the requests that this sends.
 fn set_up_office(name: Str) -> Customer {
   chief = log_in("chief")
@@ -700,6 +897,12 @@ fn set_up_office(name: Str) -> Customer {
   _ = confirm(assistant, "{name}-late", "boats")
   confirmed = `{"answers":{"sector":"fishing","boats":"none"},"confirmed":["sector","boats"]}`
   _ = assistant.put("/surveys/2027/forms/{name}-confirmed", confirmed)
+  for at, reason in ["keying_slip", "call_back"] {
+    revision =
+      `{"reason":"REASON","answers":{"boats":"several","staff":"few"}}`.replace("REASON", reason)
+    _ = assistant.put("/surveys/2027/forms/{name}-donor/revisions/{at + 1}", revision)
+  }
+
   _ = chief.delete("/assistants/{leaver_id}")
   Customer {
     people: [assistant],
