@@ -81,25 +81,50 @@ fn save_submission(edit state: State, key: FormKey, sent: Submission) -> Bool {
     succeeds
   }
 
-  // So is a stored form that's sent again, however the survey has changed.
+  // So is a stored form that's sent again, however the survey has changed, unless it confirms an
+  // answer that has been replaced.
   claim if (old state).surveys.row(key.0) is some(survey)
       and (old state).forms.row(key) is some(form)
       and form.answers == sent.answers
-      and may_confirm(survey.value, form, sent.confirmed) {
+      and may_confirm(survey.value, form, sent.confirmed)
+      and every name in sent.confirmed { form.confirmed.has(name) or not form.is_revised(name) } {
     succeeds
+  }
+
+  // It undoes no revision, and what it newly confirms is the answer that it sent.
+  claim if succeeds and (old state).forms.row(key) is some(earlier) {
+    state.forms.row(key) is some(form)
+      and identical(form.current(), earlier.current())
+      and every name in sent.confirmed {
+        earlier.confirmed.has(name) or form.current().get(name) == sent.answers.get(name)
+      }
   }
 
   survey = error.found(state.surveys.get(key.0))
   stored = state.forms.get(key)
-  if stored is none {
+  if stored is some(form) {
+    check_resubmission(form, sent)
+  } else {
     check_questions(survey.value, sent.answers.keys())
     state.add_form(key, sent.answers)
-  } else if stored?.answers != sent.answers {
-    fail error.conflict("that form was submitted with other answers", code: "already_submitted")
   }
 
   save_confirmation(edit state, key, sent.confirmed)
   stored is none
+}
+
+fn check_resubmission(form: Form, sent: Submission) {
+  if form.answers != sent.answers {
+    fail error.conflict("that form was submitted with other answers", code: "already_submitted")
+  }
+
+  // The sender means the original answer, and this would confirm the one that replaced it.
+  for name in sent.confirmed {
+    if form.is_revised(name) and not form.confirmed.has(name) {
+      reason = error.conflict("has been revised since it was submitted", code: "revised")
+      fail error.with_field(reason, "confirmed.{name}")
+    }
+  }
 }
 
 data Confirmation is Json { confirmed: Set<Name> }

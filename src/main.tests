@@ -770,6 +770,7 @@ test "call-backs and keying slips revise forms, and the corrections follow" with
     slip = revise(ann, "F1", 1, "keying_slip", `{"boats":"several"}`)
     expect slip.json_at("confirmed") == "[]" and slip.json_at("withdrawn") == "[]"
     expect statuses(ann).starts_with("F1 clean, F2 clean, F3 borrows vat no from F1")
+    expect submit_small(ann, "F1", "fishing one no", confirmed: `["boats"]`).status() == 409
     second_slip = revise(ann, "F1", 2, "keying_slip", `{"vat":"yes"}`)
     expect second_slip.json_at("withdrawn") == `["F3"]` and second_slip.int_at("loans") == 0
     expect statuses(ann).contains("F3 pending")
@@ -878,6 +879,26 @@ test "a stored revision can be sent again, whatever has changed since" with scen
     expect again.text_at("status") == "no_donor"  // It was pending, so it's searched.
     expect revise(ann, "F1", 2, "keying_slip", `{"boats":"one"}`).status() == 409
     expect histories(ann) == kept
+  })
+}
+
+test "a confirmation goes by the current answer, and a form that's sent again by the original"
+    with scenarios {
+  with_four_forms((_, ann) => {
+    _ = revise(ann, "F3", 1, "keying_slip", `{"boats":null,"vat":"yes"}`)
+    for fields in [`["boats"]`, `["vat"]`, `["sector","vat"]`] {
+      expect submit_small(ann, "F3", "retail none -", confirmed: fields).status() == 409
+    }
+
+    path = "/surveys/s/forms/F3/confirmations"
+    expect ann.post(path, `{"confirmed":["boats"]}`).status() == 400
+    expect ann.post(path, `{"confirmed":["vat"]}`).json_at("confirmed") == `["vat"]`
+
+    // One is confirmed already, and the other is back to what was submitted.
+    _ = revise(ann, "F3", 2, "keying_slip", `{"boats":"none"}`)
+    resent = submit_small(ann, "F3", "retail none -", confirmed: `["vat","boats"]`)
+    expect resent.status() == 200 and resent.json_at("confirmed") == `["vat","boats"]`
+    expect resent.json_at("current_answers") == `{"sector":"retail","vat":"yes","boats":"none"}`
   })
 }
 

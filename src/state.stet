@@ -32,6 +32,11 @@ pub fn Form.current(self) -> read Answers {
   if @revised is some(answers) { answers } else { @answers }
 }
 
+// Whether the current answer differs from the original.
+pub fn Form.is_revised(self, name: Name) -> Bool {
+  @revised is some(answers) and answers.get(name) != @answers.get(name)
+}
+
 // Returns true if it changes an answer. `State.confirm` does a call-back's confirming.
 fn Form.add_revision(edit self, take revision: Revision) -> Bool {
   answers = revision.applied_to(@current())
