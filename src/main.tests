@@ -593,16 +593,18 @@ test "the report counts how often each question needed repair" with scenarios {
     expect counts.int_at("forms") == 5
     expect counts.json_at("statuses")
       == `{"clean":1,"pending":0,"proposed":2,"no_donor":1,"impossible":1,"too_hard":0}`
-    expect counts.json_at("questions.boats") == `{"needed_repair":3,"proposed":2}`
-    expect counts.json_at("questions.payroll") == `{"needed_repair":1,"proposed":1}`
-    expect counts.json_at("questions.sector") == `{"needed_repair":0,"proposed":0}`
+    expect counts.json_at("questions.boats") == `{"needed_repair":3,"proposed":2,"revised":0}`
+    expect counts.json_at("questions.payroll") == `{"needed_repair":1,"proposed":1,"revised":0}`
+    expect counts.json_at("questions.sector") == `{"needed_repair":0,"proposed":0,"revised":0}`
   })
 }
 
-// Returns each question's `needed_repair` and `proposed`.
+// Returns each question's `needed_repair`, `proposed` and `revised`.
 fn repair_counts(client: TestClient) -> Text {
   questions = json.decode<PlainReport>(client.get("/surveys/s/report").body).questions
-  questions.map((name, count) => "{name} {count.needed_repair}/{count.proposed}").join(", ")
+  questions
+    .map((name, count) => "{name} {count.needed_repair}/{count.proposed}/{count.revised}")
+    .join(", ")
 }
 
 test "the report counts a blank or invalid answer once, whatever becomes of its form"
@@ -613,25 +615,25 @@ test "the report counts a blank or invalid answer once, whatever becomes of its 
     _ = chief.put("/surveys/s/forms/F1", clean_form)
     f2 = chief.put("/surveys/s/forms/F2", `{"answers":{"sector":"fishing","boats":"none"}}`)
     expect f2.text_at("status") == "proposed"
-    expect repair_counts(chief) == "sector 0/0, boats 1/1, vat 1/1"
+    expect repair_counts(chief) == "sector 0/0/0, boats 1/1/0, vat 1/1/0"
 
     stuck = chief.post("/surveys/s/forms/F2/confirmations", `{"confirmed":["sector","boats"]}`)
     expect stuck.text_at("status") == "impossible"
-    expect repair_counts(chief) == "sector 0/0, boats 0/0, vat 1/0"
+    expect repair_counts(chief) == "sector 0/0/0, boats 0/0/0, vat 1/0/0"
 
     f3 = chief.put("/surveys/s/forms/F3", `{"answers":{"sector":"retail","boats":"two"}}`)
     expect f3.text_at("status") == "proposed" and f3.text_at("correction.donor") == "F1"
-    expect repair_counts(chief) == "sector 0/0, boats 1/1, vat 2/1"
+    expect repair_counts(chief) == "sector 0/0/0, boats 1/1/0, vat 2/1/0"
 
     _ = chief.delete("/surveys/s/corrections")
     expect listed_forms(chief, "/surveys/s/forms?status=pending").map(form => form.id)
       == ["F2", "F3"]
-    expect repair_counts(chief) == "sector 0/0, boats 1/0, vat 2/0"
+    expect repair_counts(chief) == "sector 0/0/0, boats 1/0/0, vat 2/0/0"
 
     online = `"trust": 5}, "online": {"categories": ["yes", "no"], "trust": 1}`
     expect chief.put("/surveys/s", small_survey.replace(`"trust": 5}`, online)).status() == 204
     expect chief.get("/surveys/s/report").int_at("statuses.pending") == 3
-    expect repair_counts(chief) == "sector 0/0, boats 1/0, vat 2/0, online 3/0"
+    expect repair_counts(chief) == "sector 0/0/0, boats 1/0/0, vat 2/0/0, online 3/0/0"
   })
 }
 
@@ -783,6 +785,7 @@ test "call-backs and keying slips revise forms, and the corrections follow" with
     expect called_again.status() == 201 and called_again.json_at("withdrawn") == `["F4"]`
     expect called_again.text_at("status") == "no_donor"
     expect called_again.json_at("fields_to_change") == `["sector"]`
+    expect repair_counts(ann) == "sector 1/0/0, boats 1/0/1, vat 2/1/1"
 
     // A form that isn't clean lends nothing, not even the answers that it still has.
     blanked = revise(ann, "F1", 3, "keying_slip", `{"boats":null}`)
@@ -791,6 +794,7 @@ test "call-backs and keying slips revise forms, and the corrections follow" with
     expect revise(ann, "F3", 1, "call_back", `{"vat":"yes"}`).text_at("status") == "clean"
     search_small(ann)
     expect statuses(ann) == "F1 no_donor, F2 borrows sector retail from F3, F3 clean, F4 no_donor"
+    expect repair_counts(ann) == "sector 1/1/0, boats 2/0/1, vat 2/0/2"
 
     // The revisions outlast their author, a change to the survey and a crash.
     kept = histories(chief)

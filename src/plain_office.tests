@@ -18,7 +18,7 @@ pub data PlainForm is Json {
   loans: Int? = none,
 }
 
-pub data Repairs { needed_repair: Int, proposed: Int }
+pub data Repairs { needed_repair: Int, proposed: Int, revised: Int }
 pub data PlainReport is Json { forms: Int, statuses: Map<Text, Int>, questions: Map<Name, Repairs> }
 
 // No two sets of the survey's questions may have the same total trust, or a search could have two
@@ -88,7 +88,7 @@ pub fn PlainOffice.report(self) -> PlainReport {
         @forms.count(form => form.fields_to_change.has(name) or not @is_valid(form.answers, name))
       proposed =
         @forms.count(form => form.fields_to_change.has(name) and form.correction is not none)
-      (name, Repairs { needed_repair, proposed })
+      (name, Repairs { needed_repair, proposed, revised: 0 })
     }),
   }
 }

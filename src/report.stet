@@ -5,16 +5,17 @@ import server/http { Request, SignedIn }
 import server/verbs { Verbs }
 import ./checking
 import ./form_view { Status }
-import ./state { database, FormKey, State }
+import ./state { database, Form, FormKey, State }
 import ./survey { Name, Question }
 
 pub fn add_routes(edit router: http.Router<Text>) {
   router.read("GET /surveys/:survey_id/report", show)
 }
 
-// `needed_repair` counts the forms in which this field is blank or invalid, or the search chose it.
-// `proposed` counts those that have a correction, which changes every such field.
-data Repairs { needed_repair: Int = 0, proposed: Int = 0 }
+// `needed_repair` counts the forms in which this field is blank, invalid or revised, or the search
+// chose it. `proposed` counts those whose correction changes it, and `revised` those whose current
+// answer differs from the original.
+data Repairs { needed_repair: Int = 0, proposed: Int = 0, revised: Int = 0 }
 
 data Report is Json { forms: Int, statuses: Map<Text, Int>, questions: Map<Name, Repairs> }
 
@@ -31,6 +32,8 @@ fn report_on(state: State, survey_id: Name) -> Report {
       result.questions.get(name) is some(repairs)
         and repairs.needed_repair == state.forms.keys_in(:under(survey_id))
           .count(key => needs_repair(state, key, name, question))
+        and repairs.revised
+          == state.forms.keys_in(:under(survey_id)).count(key => was_revised(state, key, name))
     }
   }
 
@@ -43,42 +46,48 @@ fn report_on(state: State, survey_id: Name) -> Report {
       questions.get(name) is some(repairs)
         and repairs.needed_repair
           == keys[..done].count(it => needs_repair(state, it, name, question))
+        and repairs.revised == keys[..done].count(it => was_revised(state, it, name))
     }
 
     form = state.forms.get(key) else panic("it was just listed")
     finding = state.findings.get(key)
     status = form_view.status_of(survey.value, form, finding)
     statuses.increment(status.name)
-    if status is :clean { continue }
+    if status is :clean and form.revised is none { continue }
     var needy = Set.of(checking.invalid_fields(survey.value, form.current()))
     if finding?.fields_to_change() is some(chosen) { needy.extend(chosen) }
-    count_form(edit questions, needy, status is :proposed)
+    count_form(edit questions, form, needy, status is :proposed)
   }
 
   Report { forms: state.forms.count_under(survey_id), statuses, questions }
 }
 
-fn count_form(edit questions: Map<Name, Repairs>, needy: Set<Name>, is_proposed: Bool) {
+// `needy` is the fields that still need repair, all of which a correction changes.
+fn count_form(edit questions: Map<Name, Repairs>, form: Form, needy: Set<Name>, is_proposed: Bool) {
   claim every name, earlier in old questions {
     questions.get(name) is some(repairs)
-      and repairs.needed_repair == earlier.needed_repair + if needy.has(name) { 1 } else { 0 }
+      and repairs.needed_repair
+        == earlier.needed_repair + if needy.has(name) or form.is_revised(name) { 1 } else { 0 }
+      and repairs.revised == earlier.revised + if form.is_revised(name) { 1 } else { 0 }
   }
 
-  for name in needy {
-    invariant every other, earlier in old questions {
-      questions.get(other) is some(repairs)
-        and repairs.needed_repair
-          == earlier.needed_repair + if needy.has(other) and not _rest.has(other) { 1 } else { 0 }
-    }
-
-    questions[name].needed_repair += 1
-    if is_proposed { questions[name].proposed += 1 }
+  for name, edit repairs in questions {
+    is_needy = needy.has(name)
+    is_revised = form.is_revised(name)
+    if is_needy or is_revised { repairs.needed_repair += 1 }
+    if is_needy and is_proposed { repairs.proposed += 1 }
+    if is_revised { repairs.revised += 1 }
   }
 }
 
-// The form's answer is blank or invalid, or the search chose to change it.
+// The form's answer is blank, invalid or revised, or the search chose to change it.
 spec fn needs_repair(state: State, key: FormKey, name: Name, question: Question) -> Bool {
   form = state.forms.row(key) else return false
   not (form.current().get(name) is some(answer) and question.categories.has(answer))
     or state.findings.row(key)?.fields_to_change() is some(chosen) and chosen.has(name)
+    or was_revised(state, key, name)
+}
+
+spec fn was_revised(state: State, key: FormKey, name: Name) -> Bool {
+  state.forms.row(key) is some(form) and form.current().get(name) != form.answers.get(name)
 }
