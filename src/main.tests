@@ -8,7 +8,7 @@ import server/scenarios { Reply, TestClient, anonymous, as_user, kill, set_disk_
 import server/two_worlds
 import ./checking { Answers }
 import ./plain_accounts { PlainAccounts }
-import ./plain_office { PlainForm, PlainOffice, PlainReport }
+import ./plain_office { PlainForm, PlainOffice, PlainReport, PlainRevision }
 import ./revision { Revision }
 import ./samples { answers_of, business, business_json }
 import ./survey { Name }
@@ -997,7 +997,7 @@ test "the server agrees with a plain model after each of many random requests" (
       expect chief.put(path, json.encode(offices[offices.size - 1].survey)).status() == 201
     }
 
-    for _ in 0..50 {
+    for _ in 0..70 {
       chosen = if rng.below(4) == 0 { 0 } else { 1 }
       send_random_request(edit rng, chief, paths[chosen], edit offices[chosen])
       for at, path in paths {
@@ -1027,7 +1027,7 @@ fn listed_forms(client: TestClient, path: Str) -> List<PlainForm> {
 fn send_random_request(edit rng: Rng, chief: TestClient, path: Str, edit office: PlainOffice) {
   id = Name("{rng.below(16)}")
   fields = office.survey.questions.keys().filter(_ => rng.below(4) == 0)
-  match rng.below(20) {
+  match rng.below(28) {
     0..=10 => {
       answers = match (rng.below(6), office.form(id)) {
         (0..=3, some(stored)) => stored.answers
@@ -1049,6 +1049,7 @@ fn send_random_request(edit rng: Rng, chief: TestClient, path: Str, edit office:
       expect chief.post("{path}/corrections?after={after}&limit={limit}", "").int_at("searched")
         == office.search_page(after, limit)
     }
+    20..=27 => send_random_revision(edit rng, chief, path, edit office)
     else => match rng.below(4) {
       0 => {
         expect chief.delete("{path}/corrections").status() == 204
@@ -1067,4 +1068,35 @@ fn send_random_request(edit rng: Rng, chief: TestClient, path: Str, edit office:
       }
     }
   }
+}
+
+data Withdrawals is Json { withdrawn: List<Name> = [] }
+
+// Half of these are for a donor, if there is one, and most have the next number.
+fn send_random_revision(edit rng: Rng, chief: TestClient, path: Str, edit office: PlainOffice) {
+  donors = office.forms.filter_map(form => form.correction?.donor)
+  ids = if donors.is_empty() or rng.below(2) == 0 {
+    office.forms.map(form => form.id)
+  } else {
+    donors
+  }
+
+  id = worlds.pick(edit rng, ids + [Name("unknown")])
+  stored = office.form(id)?.revisions else []
+  number = if rng.below(4) == 0 { rng.below(stored.size + 3) } else { stored.size + 1 }
+
+  answers = worlds.random_answers(edit rng, office.survey)
+  questions = office.survey.questions.keys()
+  names = List.filled_by(1 + rng.below(2), _ => worlds.pick(edit rng, questions))
+  var sent = PlainRevision {
+    reason: if rng.below(2) == 0 { "call_back" } else { "keying_slip" },
+    answers: Map.of(names, name => (name, answers.get(name))),
+  }
+
+  if rng.below(16) == 0 { sent.answers["q4"] = "c0" }  // Most surveys have no such question.
+  if stored.get(number - 1) is some(used) and rng.below(3) > 0 { sent = used }
+
+  reply = chief.put("{path}/forms/{id}/revisions/{number}", json.encode(sent))
+  expect (Int(reply.status()), json.decode<Withdrawals>(reply.body).withdrawn)
+    == office.revise(id, number, sent)
 }
