@@ -7,6 +7,7 @@ import server/request_search
 import server/scenarios { Reply, TestClient, anonymous, as_user, kill, set_disk_fault, start, wait }
 import server/two_worlds
 import ./checking { Answers }
+import ./old_data
 import ./plain_accounts { PlainAccounts }
 import ./plain_office { PlainForm, PlainOffice, PlainReport, PlainRevision }
 import ./revision { Revision }
@@ -903,6 +904,89 @@ test "a confirmation goes by the current answer, and a form that's sent again by
     resent = submit_small(ann, "F3", "retail none -", confirmed: `["vat","boats"]`)
     expect resent.status() == 200 and resent.json_at("confirmed") == `["vat","boats"]`
     expect resent.json_at("current_answers") == `{"sector":"retail","vat":"yes","boats":"none"}`
+  })
+}
+
+test "of two revisions with the same number, just one is stored" with scenarios {
+  with_four_forms((chief, ann) => {
+    replies = simulate(only: [], () => tasks.map_index(2, i => {
+      if i == 0 { return revise(ann, "F2", 1, "call_back", `{"boats":"one"}`) }
+      revise(chief, "F2", 1, "call_back", `{"boats":"several"}`)
+    }))
+
+    expect replies.map(reply => reply.status()).sorted() == [201, 409]
+    winner = replies[if replies[0].status() == 201 { 0 } else { 1 }]
+    expect get_small(ann, "F2").json_at("revisions") == winner.json_at("revisions")
+    expect winner.int_at("revisions.size") == 1
+  })
+}
+
+// F4 is about to borrow its boats from F5. Each outcome is that of the search going first or
+// second.
+test "a revision that races with a search leaves no correction on a replaced answer"
+    with scenarios {
+  (id, answers, if_withdrawn, otherwise) = each(
+    ("F5", `{"boats":"several"}`, "F4 pending", "F4 borrows boats several from F5"),
+    ("F5", `{"vat":null}`, "F4 pending", "F4 no_donor"),
+    ("F5", `{"vat":"no"}`, "never", "F4 borrows boats one from F5"),
+    ("F4", `{"boats":"several"}`, "never", "F4 clean"),
+    ("F4", `{"vat":null}`, "never", "F4 borrows boats one and vat yes from F5"),
+  )
+
+  set_time_limit(120s)
+  with_four_forms((chief, ann) => {
+    _ = submit_small(ann, "F5", "fishing one yes")
+    replies = simulate(only: [], () => tasks.map_index(2, i => {
+      if i == 0 { return chief.post("/surveys/s/corrections", "") }
+      revise(ann, id, 1, "keying_slip", answers)
+    }))
+
+    expect replies.map(reply => reply.status()) == [200, 201]
+    is_withdrawn = replies[1].json_at("withdrawn") == `["F4"]`
+    expect statuses(ann).contains(", {if is_withdrawn { if_withdrawn } else { otherwise }},")
+  })
+}
+
+test "whatever fails, a revision is stored once, together with its withdrawals" with scenarios {
+  set_time_limit(120s)
+  with_four_forms((_, ann) => {
+    before = ann.get("/surveys/s/forms").body
+    reply = simulate(() => revise(ann, "F1", 1, "keying_slip", `{"vat":null}`))
+    is_stored = not histories(ann)[0].revisions.is_empty()
+    if is_stored {
+      expect statuses(ann).ends_with("F2 pending, F3 pending, F4 no_donor")
+    } else {
+      expect reply.end is not :status(201) and ann.get("/surveys/s/forms").body == before
+    }
+
+    retry = revise(ann, "F1", 1, "keying_slip", `{"vat":null}`)
+    expect retry.status() == if is_stored { 200 } else { 201 }
+    expect retry.int_at("revisions.size") == 1
+    expect statuses(ann) == "F1 no_donor, F2 pending, F3 pending, F4 no_donor"
+  })
+}
+
+fn old_data_or_main() -> u8 {
+  if Env.get("BUILD") != "old" { return main() }
+  old_data.write(small_survey) catch e { panic("{e}") }
+  0
+}
+
+test "data from before revisions opens, and can be revised" with scenarios {
+  scenarios.run(old_data_or_main, autostart: false, settings: ["BUILD=old"], () => {
+    expect scenarios.run_command("").exit_code == 0
+    start(["BUILD=new", "CHIEF_NAME=chief", "CHIEF_PASSWORD=chief password"])
+    chief = log_in("chief")
+    _ = hire(chief, "ann")
+    ann = log_in("ann")
+    expect statuses(ann) == "F1 clean, F2 borrows boats one from F1, F3 borrows vat no from F1"
+    expect get_small(ann, "F2").json_at("answers") == small_answers("fishing none no")
+    expect not ann.get("/surveys/s/forms").contains("current_answers")
+    expect not ann.get("/surveys/s/forms").contains("revisions")
+
+    reply = revise(ann, "F1", 1, "call_back", `{"boats":"several"}`)
+    expect reply.json_at("withdrawn") == `["F2"]`
+    expect statuses(ann) == "F1 clean, F2 pending, F3 borrows vat no from F1"
   })
 }
 
