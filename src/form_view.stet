@@ -40,6 +40,12 @@ pub fn of(state: State, key: FormKey) -> FormView? {
     result is some(view)
       and view.id == key.1
       and identical(view.answers, form.answers)
+      and if form.revisions.is_empty() {
+        view.current_answers is none and view.revisions is none
+      } else {
+        identical(view.current_answers, some(form.current()))
+          and identical(view.revisions, some(form.revisions))
+      }
       and identical(view.confirmed, form.confirmed)
       and shows(view.correction, form, state.findings.row(key))
       and if view.status is :clean { checking.passes(survey.value, form.current()) }

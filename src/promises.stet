@@ -1,4 +1,4 @@
-// What the office is promised about the stored corrections, for the claims in state.stet.
+// What the office is promised about the stored forms and corrections, for the claims in state.stet.
 part of state
 
 // What each method that edits the State claims. A new State keeps the promises, so all do.
@@ -7,7 +7,8 @@ pub spec fn State.may_follow(self, earlier: State) -> Bool {
 }
 
 // Under the survey and the confirmations as they now stand, every finding is the smallest and every
-// correction is good. No donor is over the limit.
+// correction is good. No donor is over the limit. All of that goes by the forms' current answers,
+// which are just what their revisions make of the original ones.
 pub spec fn State.keeps_promises(self) -> Bool {
   (every key: FormKey {
     if @findings.row(key) is some(finding) { @is_smallest(key, finding) }
@@ -19,6 +20,15 @@ pub spec fn State.keeps_promises(self) -> Bool {
           and borrowers(@findings, (key.0, correction.donor)) <= survey.donor_limit
       }
     }
+    and every key: FormKey {
+      if @forms.row(key) is some(form) { form.follows_revisions() }
+    }
+}
+
+spec fn Form.follows_revisions(self) -> Bool {
+  every name: Name {
+    @current().get(name) == answer_after(@answers, @revisions, name)
+  }
 }
 
 // This counts the rows themselves, so it doesn't rest on the index that the code asks. The store
@@ -61,13 +71,66 @@ spec fn is_borrowed(survey: Survey, donor: Answers, correction: Correction) -> B
     and every name, answer in correction.changes { donor.get(name) == answer }
 }
 
-// Every form is still there, with the very same answers, and with all that was confirmed.
+// Every form is still there, with the very same original answers and revisions, and with all that
+// was confirmed. A confirmed answer is as it was, unless a new call-back names it.
 spec fn State.keeps_forms_of(self, earlier: State) -> Bool {
   every key: FormKey {
     if earlier.forms.row(key) is some(old_form) {
       @forms.row(key) is some(form)
         and identical(form.answers, old_form.answers)
         and form.confirmed.has_all(old_form.confirmed)
+        and form.keeps_revisions_of(old_form)
+        and every name in old_form.confirmed {
+          form.current().get(name) == old_form.current().get(name)
+            or any at in old_form.revisions.size..form.revisions.size {
+              form.revisions[at].confirms(name)
+            }
+        }
     }
   }
+}
+
+spec fn Form.keeps_revisions_of(self, earlier: Form) -> Bool {
+  earlier.revisions.size <= @revisions.size
+    and every at in 0..earlier.revisions.size { identical(@revisions[at], earlier.revisions[at]) }
+}
+
+// The form has gained just this revision, and the confirmations that come with it.
+pub spec fn Form.is_after(self, earlier: Form, revision: Revision) -> Bool {
+  identical(@revisions, earlier.revisions + [Frozen.of(revision)]) and every name: Name {
+    @current().get(name) == revision.answer_to(name, earlier.current().get(name))
+      and @confirmed.has(name) == (earlier.confirmed.has(name) or revision.confirms(name))
+  }
+}
+
+// The form's correction borrows from `donor`, but couldn't if that had these answers.
+spec fn State.is_spoiled(
+  self,
+  key: FormKey,
+  donor: FormKey,
+  survey: Survey,
+  answers: Answers,
+) -> Bool {
+  key.0 == donor.0
+    and @findings.row(key) is some(:proposed(correction))
+    and correction.donor == donor.1
+    and not is_borrowed(survey, answers, correction)
+}
+
+// It's a call-back, or it changes no confirmed answer.
+pub spec fn Form.may_take(self, revision: Revision) -> Bool {
+  revision.reason is :call_back or every name, answer in revision.answers {
+    if @confirmed.has(name) { @current().get(name) == answer }
+  }
+}
+
+// Putting this form in place of the stored one would break no promise.
+spec fn State.has_room_for(self, key: FormKey, form: Form) -> Bool {
+  survey = @surveys.row(key.0) else return false
+  stored = @forms.row(key) else return false
+  form.follows_revisions()
+    and identical(form.confirmed, stored.confirmed)
+    and (identical(form.current(), stored.current())
+      or @findings.row(key) is none
+        and every other: FormKey { not @is_spoiled(other, key, survey.value, form.current()) })
 }

@@ -54,6 +54,29 @@ fn save_revision(
   by: Str,
   at: Moment,
 ) -> Outcome {
+  claim succeeds
+    == ((old state).surveys.row(key.0) is some(survey)
+      and (old state).forms.row(key) is some(form)
+      and (is_repeat(form, number, sent) or is_acceptable(survey.value, form, number, sent)))
+  claim if succeeds and (old state).forms.row(key) is some(earlier) {
+    (result is :repeated) == is_repeat(earlier, number, sent)
+  }
+
+  // It's stored as it was sent, or else nothing is.
+  claim if succeeds and result is :stored(_) {
+    state.forms.row(key) is some(form)
+      and (old state).forms.row(key) is some(earlier)
+      and form.revisions.last() is some(last)
+      and form.is_after(earlier, last.value)
+      and last.number == number
+      and last.reason == sent.reason
+      and identical(last.answers, sent.answers)
+      and last.by == by
+      and last.at == at
+  } else {
+    identical(state, old state)
+  }
+
   survey = error.found(state.surveys.get(key.0))
   form = error.found(state.forms.get(key))
 
@@ -106,6 +129,15 @@ fn check_spares_confirmed(form: Form, answers: NewAnswers) {
     if form.confirmed.has(name) and form.current().get(name) != answer {
       reason = error.conflict("is confirmed, so only a call-back can change it", code: "confirmed")
       fail error.with_field(reason, "answers.{name}")
+    }
+  }
+}
+
+spec fn is_acceptable(survey: Survey, form: Form, number: Int, sent: SentRevision) -> Bool {
+  number == form.revisions.size + 1 and number <= 50 and every name, answer in sent.answers {
+    survey.questions.get(name) is some(question) and match sent.reason {
+      :call_back => answer is some(given) and question.categories.has(given)
+      :keying_slip => not form.confirmed.has(name) or form.current().get(name) == answer
     }
   }
 }

@@ -6,7 +6,7 @@ import server/saved_state { Tx }
 import server/store
 import ./checking { Answers }
 import ./repair { Correction, Finding }
-import ./revision { Revision, Revisions }
+import ./revision { Revision, Revisions, answer_after }
 import ./survey { Name, Survey }
 
 pub const assistant_role = 0
@@ -39,6 +39,17 @@ pub fn Form.is_revised(self, name: Name) -> Bool {
 
 // Returns true if it changes an answer. `State.confirm` does a call-back's confirming.
 fn Form.add_revision(edit self, take revision: Revision) -> Bool {
+  claim identical(@answers, old @answers) and identical(@confirmed, old @confirmed)
+  claim identical(@revisions, old @revisions + [Frozen.of(old revision)])
+  claim every name: Name {
+    @current().get(name) == (old revision).answer_to(name, (old self).current().get(name))
+  }
+
+  claim result or identical(@revised, old @revised)
+  claim result
+    or every name, answer in (old revision).answers { (old self).current().get(name) == answer }
+  claim if (old self).follows_revisions() { @follows_revisions() }
+
   answers = revision.applied_to(@current())
   is_changed = answers != @current()
   if is_changed { @revised = answers }
@@ -131,7 +142,16 @@ pub fn State.withdraw_findings(edit self, survey_id: Name) {
     if key.0 == survey_id { @findings.row(key) is none }
   }
 
-  keys = @findings.keys_in(:under(survey_id))
+  @withdraw_each(@findings.keys_in(:under(survey_id)))
+}
+
+fn State.withdraw_each(edit self, keys: [FormKey]) {
+  claim @may_follow(old self)
+  claim identical(@forms, old @forms) and identical(@surveys, old @surveys)
+  claim every key: FormKey {
+    identical(@findings.row(key), if keys.has(key) { none } else { (old self).findings.row(key) })
+  }
+
   for key in keys { @withdraw(key) }
 }
 
@@ -180,8 +200,14 @@ pub fn State.record(edit self, key: FormKey, take finding: Finding) -> Bool {
 // smallest, so it stays. Any other finding is withdrawn.
 pub fn State.confirm(edit self, key: FormKey, fields: Set<Name>) {
   claim @may_follow(old self)
+  claim identical(@surveys, old @surveys) and @forms.differs_only_at(old @forms, key)
+  claim every other: FormKey {
+    other == key or identical(@findings.row(other), (old self).findings.row(other))
+  }
+
   claim @forms.row(key) is some(form)
     and (old self).forms.row(key) is some(earlier)
+    and identical(form, Form { ..earlier, confirmed: form.confirmed })
     and every name: Name {
       form.confirmed.has(name) == (fields.has(name) or earlier.confirmed.has(name))
     }
@@ -212,7 +238,35 @@ pub fn State.confirm(edit self, key: FormKey, fields: Set<Name>) {
 // Stores the form's next revision, and withdraws whatever rested on an answer that it replaces.
 // Returns the ids of the other forms that lose their corrections, in order.
 pub fn State.revise(edit self, key: FormKey, take revision: Revision) -> List<Name> {
+  proved require @forms.row(key) is some(form) and form.may_take(revision)
   claim @may_follow(old self)
+  claim @forms.row(key) is some(form)
+    and (old self).forms.row(key) is some(earlier)
+    and form.is_after(earlier, old revision)
+
+  // If it changes an answer, the form's own finding goes.
+  claim if (old self).forms.row(key) is some(earlier)
+      and any name, answer in (old revision).answers { earlier.current().get(name) != answer } {
+    @findings.row(key) is none
+  }
+
+  // No other form is touched, except to withdraw a correction that's spoiled, and those are
+  // returned.
+  claim @forms.differs_only_at((old self).forms, key)
+  claim if (old self).keeps_promises()
+      and @surveys.row(key.0) is some(survey)
+      and @forms.row(key) is some(form) {
+    every other: FormKey {
+      if other == key {
+        not result.has(other.1)
+      } else if (old self).is_spoiled(other, key, survey.value, form.current()) {
+        @findings.row(other) is none and result.has(other.1)
+      } else {
+        identical(@findings.row(other), (old self).findings.row(other))
+          and not (other.0 == key.0 and result.has(other.1))
+      }
+    }
+  }
 
   survey = @surveys.get(key.0) else panic("a form has a survey")
   var form = @forms.get(key) else panic("only a stored form is revised")
@@ -221,16 +275,47 @@ pub fn State.revise(edit self, key: FormKey, take revision: Revision) -> List<Na
   if form.add_revision(revision) {
     @withdraw(key)
     spoiled = @spoiled_loans(survey.value, key, form.current())
-    for borrower in spoiled { @withdraw(borrower) }
+    @withdraw_each(spoiled)
+  }
+
+  prove if (old self).keeps_promises() {
+    every other: FormKey {
+      spoiled.has(other)
+        == (other != key and (old self).is_spoiled(other, key, survey.value, form.current()))
+    }
+  }
+
+  ids = spoiled.map(borrower => borrower.1)
+  prove every borrower in spoiled { borrower.0 == key.0 }
+  prove every id: Name { ids.has(id) == spoiled.has((key.0, id)) }
+  prove every other: FormKey {
+    other == key
+      or identical(
+        @findings.row(other),
+        if spoiled.has(other) { none } else { (old self).findings.row(other) },
+      )
+  }
+
+  @put_revised(key, form)
+  @confirm(key, confirmed)
+  ids
+}
+
+// Whatever rested on the answers that it replaces has to have been withdrawn.
+fn State.put_revised(edit self, key: FormKey, take form: Form) {
+  claim identical(@findings, old @findings) and identical(@surveys, old @surveys)
+  claim identical(@forms.row(key), some(old form)) and @forms.differs_only_at(old @forms, key)
+  claim if (old self).keeps_promises() and (old self).has_room_for(key, old form) {
+    @keeps_promises()
   }
 
   @forms.put(key, form)
-  @confirm(key, confirmed)
-  spoiled.map(borrower => borrower.1)
 }
 
 // Returns the forms that borrow from `donor`, but couldn't if it had these answers.
 fn State.spoiled_loans(self, survey: Survey, donor: FormKey, answers: Answers) -> List<FormKey> {
+  claim every key: FormKey { result.has(key) == @is_spoiled(key, donor, survey, answers) }
+
   loans = @findings.all_with_key(it => it.donor, donor).keys()
   if not checking.is_clean(survey, answers) { return loans }
   loans.filter(key => {
