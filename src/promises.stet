@@ -83,7 +83,7 @@ spec fn State.keeps_forms_of(self, earlier: State) -> Bool {
         and every name in old_form.confirmed {
           form.current().get(name) == old_form.current().get(name)
             or any at in old_form.revisions.size..form.revisions.size {
-              form.revisions[at].confirms(name)
+              form.revisions[at].is_call_back_on(name)
             }
         }
     }
@@ -99,7 +99,7 @@ spec fn Form.keeps_revisions_of(self, earlier: Form) -> Bool {
 pub spec fn Form.is_after(self, earlier: Form, revision: Revision) -> Bool {
   identical(@revisions, earlier.revisions + [Frozen.of(revision)]) and every name: Name {
     @current().get(name) == revision.answer_to(name, earlier.current().get(name))
-      and @confirmed.has(name) == (earlier.confirmed.has(name) or revision.confirms(name))
+      and @confirmed.has(name) == (earlier.confirmed.has(name) or revision.is_call_back_on(name))
   }
 }
 

@@ -45,6 +45,11 @@ pub spec fn Revision.answer_to(self, name: Name, earlier: Answer?) -> Answer? {
 
 pub fn Revision.confirms(self, name: Name) -> Bool { @reason is :call_back and @answers.has(name) }
 
+// This is for the claims, so that they don't rest on `confirms`.
+pub spec fn Revision.is_call_back_on(self, name: Name) -> Bool {
+  @reason is :call_back and @answers.has(name)
+}
+
 // What the revisions, applied in order, make of the original answer to this question.
 pub spec fn answer_after(original: Answers, revisions: [Frozen<Revision>], name: Name) -> Answer? {
   last = revisions.last() else return original.get(name)

@@ -57,9 +57,9 @@ fn save_revision(
   claim succeeds
     == ((old state).surveys.row(key.0) is some(survey)
       and (old state).forms.row(key) is some(form)
-      and (is_repeat(form, number, sent) or is_acceptable(survey.value, form, number, sent)))
+      and (has_already(form, number, sent) or is_acceptable(survey.value, form, number, sent)))
   claim if succeeds and (old state).forms.row(key) is some(earlier) {
-    (result is :repeated) == is_repeat(earlier, number, sent)
+    (result is :repeated) == has_already(earlier, number, sent)
   }
 
   // It's stored as it was sent, or else nothing is.
@@ -130,6 +130,12 @@ fn check_spares_confirmed(form: Form, answers: NewAnswers) {
       reason = error.conflict("is confirmed, so only a call-back can change it", code: "confirmed")
       fail error.with_field(reason, "answers.{name}")
     }
+  }
+}
+
+spec fn has_already(form: Form, number: Int, sent: SentRevision) -> Bool {
+  any stored in form.revisions {
+    stored.number == number and stored.reason == sent.reason and stored.answers == sent.answers
   }
 }
 

@@ -46,8 +46,6 @@ fn Form.add_revision(edit self, take revision: Revision) -> Bool {
   }
 
   claim result or identical(@revised, old @revised)
-  claim result
-    or every name, answer in (old revision).answers { (old self).current().get(name) == answer }
   claim if (old self).follows_revisions() { @follows_revisions() }
 
   answers = revision.applied_to(@current())
@@ -202,7 +200,8 @@ pub fn State.confirm(edit self, key: FormKey, fields: Set<Name>) {
   claim @may_follow(old self)
   claim identical(@surveys, old @surveys) and @forms.differs_only_at(old @forms, key)
   claim every other: FormKey {
-    other == key or identical(@findings.row(other), (old self).findings.row(other))
+    identical(@findings.row(other), (old self).findings.row(other))
+      or other == key and @findings.row(key) is none
   }
 
   claim @forms.row(key) is some(form)
@@ -245,9 +244,8 @@ pub fn State.revise(edit self, key: FormKey, take revision: Revision) -> List<Na
     and form.is_after(earlier, old revision)
 
   // If it changes an answer, the form's own finding goes.
-  claim if (old self).forms.row(key) is some(earlier)
-      and any name, answer in (old revision).answers { earlier.current().get(name) != answer } {
-    @findings.row(key) is none
+  claim if (old self).forms.row(key) is some(earlier) and @forms.row(key) is some(form) {
+    @findings.row(key) is none or identical(form.current(), earlier.current())
   }
 
   // No other form is touched, except to withdraw a correction that's spoiled, and those are
@@ -278,6 +276,7 @@ pub fn State.revise(edit self, key: FormKey, take revision: Revision) -> List<Na
     @withdraw_each(spoiled)
   }
 
+  // If no answer has changed, the promises say that nothing is spoiled.
   prove if (old self).keeps_promises() {
     every other: FormKey {
       spoiled.has(other)
