@@ -1,5 +1,5 @@
 // Runs the built server at its largest sizes, with real sockets and files: 200 questions, 1,000
-// rules and 10,000 forms.
+// rules and 10,000 forms, and a form with 50 revisions of every answer.
 //
 // It's run in an empty folder, with the program's path in PROGRAM, a free port in PORT, and its
 // address in URL.
@@ -21,9 +21,19 @@ data Question { categories: List<Text>, trust: Int }
 data Rule { when: Map<Text, List<Text>>, then: Map<Text, List<Text>> }
 data Survey is Json { questions: Map<Text, Question>, rules: Map<Text, Rule>, donor_limit: Int }
 data Submission is Json { answers: Map<Text, Text> }
-data Form is Json { status: Text, fields_to_change: List<Text> = [] }
+data Revision is Json { reason: Text, answers: Map<Text, Text> }
+data Correction { donor: Text }
+
+data Form is Json {
+  status: Text,
+  fields_to_change: List<Text> = [],
+  correction: Correction? = none,
+  revisions: List<Revision> = [],
+  withdrawn: List<Text> = [],
+}
+
 data Progress is Json { proposed: Int, next: Text? }
-data Repairs { needed_repair: Int, proposed: Int }
+data Repairs { needed_repair: Int, proposed: Int, revised: Int }
 data Report is Json { statuses: Map<Text, Int>, questions: Map<Text, Repairs> }
 
 // The questions are in a ring. After the category c, the next answer mustn't be c + 1, of 5.
@@ -70,6 +80,45 @@ fn search_backlog(api: web.Client) {
   loop {
     progress = api.post_json<Progress>("/surveys/big/corrections?after={after}", `{}`)
     after = progress.next else break
+  }
+}
+
+// Gives every question the same answer, which makes the form clean.
+fn call_back(api: web.Client, form_id: Str, number: Int, category: Int) -> Form {
+  answers = Map.of_pairs(List.filled_by(question_count, q => ("q{q}", "c{category % 5}")))
+  body = json.encode(Revision { reason: "call_back", answers })
+  json.decode<Form>(put(api, "/surveys/big/forms/{form_id}/revisions/{number}", body).body)
+}
+
+// Revises a donor as often as it may be, which ends at its original answers. Then it phones every
+// faulty form during a search.
+fn check_revisions(api: web.Client) {
+  first_faulty = form_count - faulty_count
+  borrower = api.get_json<Form>("/surveys/big/forms/{first_faulty}")
+  donor = borrower.correction?.donor else panic("a form wasn't repaired")
+  for number in 1..=50 {
+    revised = call_back(api, donor, number, first_faulty + number)
+    if revised.revisions.size != number { panic("a revision is lost") }
+    expected: List<Text> = if number == 1 { ["{first_faulty}"] } else { [] }
+    if revised.withdrawn != expected { panic("the wrong corrections were withdrawn") }
+  }
+
+  _ = api.request("/surveys/big/corrections", web.Request { method: "DELETE" })
+  _ = tasks.all(
+    () => search_backlog(api),
+    () => {
+      for number in first_faulty..form_count { _ = call_back(api, "{number}", 1, number) }
+    },
+  )
+
+  report = api.get_json<Report>("/surveys/big/report")
+  if report.statuses["clean"] != form_count { panic("a call-back left its form unclean") }
+  for q in 0..question_count {
+    expected = if is_doubtful(q) { faulty_count } else { 0 }
+    if report.questions["q{q}"]
+        != Repairs { needed_repair: expected, proposed: 0, revised: expected } {
+      panic("the report is wrong about the revisions of q{q}")
+    }
   }
 }
 
@@ -135,10 +184,13 @@ fn main() {
   if report.statuses["clean"] != form_count - faulty_count { panic("a clean form is lost") }
   for q in 0..question_count {
     expected = if is_doubtful(q) { faulty_count } else { 0 }
-    if report.questions["q{q}"] != Repairs { needed_repair: expected, proposed: expected } {
+    if report.questions["q{q}"]
+        != Repairs { needed_repair: expected, proposed: expected, revised: 0 } {
       panic("the report is wrong about q{q}")
     }
   }
+
+  check_revisions(api)
 
   // With every question replaced, each form is blank on all of them.
   var replaced = Survey { questions: Map(), rules: Map(), donor_limit: 1 }
