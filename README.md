@@ -48,6 +48,38 @@ for a donor, until a shop's form has come and you ask for another search:
     api POST /surveys/2027/corrections
     api GET /surveys/2027/report
 
+## Recording a call-back
+
+Say that you phone F2's owner, and learn that they have several boats after all. Send that as the
+form's first revision:
+
+    api PUT /surveys/2027/forms/F2/revisions/1 '{"reason": "call_back", "answers": {"boats": "several"}}'
+
+The reply is the form. It keeps its original `answers`, but everything now goes by its
+`current_answers`, so it's clean, has given its loan back, and may lend:
+
+    {"id":"F2","answers":{"sector":"fishing","boats":"none"},
+     "current_answers":{"sector":"fishing","boats":"several"},
+     "revisions":[{"number":1,"reason":"call_back","answers":{"boats":"several"},"by":"chief",
+       "at":"2027-01-07T16:40:12.345Z"}],
+     "confirmed":["boats"],"status":"clean","invalid_fields":[],"broken_rules":[],"loans":0,
+     "withdrawn":[]}
+
+`withdrawn` lists the other forms that lost their corrections, because they borrowed from this one
+and it's no longer clean or no longer has those values. They're `pending` until you search again.
+The report still counts F2's boats as having needed repair, and now as `revised`:
+
+    api POST /surveys/2027/corrections
+    api GET /surveys/2027/report
+
+- **If an answer was keyed wrongly,** the reason is `keying_slip`. Send what the paper says, or
+  `null` for a blank. That confirms nothing, and can't change a confirmed answer, as a call-back
+  can.
+- **Number a form's revisions from 1,** up to 50. If you get 409 with the code `wrong_revision`,
+  someone may have got there first, so read the form again.
+- **If you get no reply,** send the same revision again. If it was stored you get 200, with
+  `withdrawn` empty, and `GET /surveys/2027/forms?status=pending` lists the forms that are waiting.
+
 ## Handing over to a new chief
 
 The office has one chief. Stop the service, and start it on the same data with a new name:
@@ -77,32 +109,34 @@ form. If they've left, find their id by `GET /assistants`, and send `DELETE /ass
 | `GET /surveys`, `GET /surveys/S` | the office | Lists the surveys, or shows one |
 | `PUT /surveys/S/forms/F` | the office | Takes `answers`, and optionally `confirmed`, and searches for a correction |
 | `GET /surveys/S/forms/F` | the office | Shows a form. A clean one has its count of `loans` |
-| `GET /surveys/S/forms` | the office | Takes `?status=`, `limit=`, and `from=` the last page's `next` |
+| `GET /surveys/S/forms` | the office | Takes `?status=`, `limit=`, and `from=` the last page's `next`. A page of large forms ends before its limit |
 | `POST /surveys/S/forms/F/confirmations` | the office | Adds to `confirmed`, and searches again if it has to |
+| `PUT /surveys/S/forms/F/revisions/N` | the office | Takes a `reason` and the new `answers`, withdraws the corrections that this spoils, and searches the form if it has to |
 | `POST /surveys/S/corrections` | the office | Searches up to 500 forms that have no correction, or `?limit=`. Repeat with `?after=` its `next`, until that's null |
 | `DELETE /surveys/S/corrections` | the chief | Withdraws them all, to search afresh once every clean form is in |
-| `GET /surveys/S/report` | the office | Counts forms by status. For each question, `needed_repair` counts the forms that list it in `fields_to_change` or `invalid_fields`, whatever their status, and `proposed` those whose correction changes it |
+| `GET /surveys/S/report` | the office | Counts forms by status. For each question, `revised` counts the forms whose current answer differs from the original. `needed_repair` counts those and the forms that list it in `fields_to_change` or `invalid_fields`, once each and whatever their status, and `proposed` those whose correction changes it |
 
 | A form's status | Means |
 |-|-|
-| `clean` | Every answer is one of its question's categories, and no rule is broken |
+| `clean` | Every current answer is one of its question's categories, and no rule is broken |
 | `proposed` | It has a `correction` |
 | `no_donor` | Changing `fields_to_change` would do, but no clean form with loans left had values that fit |
 | `impossible` | Nothing passes the rules without altering a confirmed field |
 | `too_hard` | The search gave up, which in trials took a form with about 20 wrong answers, or 50 of 200 blank. It never settles for a larger correction |
-| `pending` | It isn't clean, and hasn't been searched since the corrections were withdrawn or its request was cut off |
+| `pending` | It isn't clean, and hasn't been searched since its correction or all of them were withdrawn, or its request was cut off |
 
 A survey may have 200 questions of 1,000 categories, 1,000 rules of 20 questions a side, and 10,000
 forms. Its JSON may take 1 MiB, and a name or an answer 200 bytes. With 1,500 forms of 40 questions,
 a correction takes about 30 ms. With 10,000 of 200, it takes about a second, or ten if every rule is
 as large as it may be. The slowest found in trials took 80 s: one answer broke 999 such rules, and
-none of 9,900 clean forms fitted. A survey's searches run one at a time.
+none of 9,900 clean forms fitted. A survey's searches run one at a time. Storing a revision takes up
+to 0.2 s on the largest form, and up to 1.5 s if it withdraws 9,999 of the largest corrections.
 
 ## What's proved, and what isn't
 
 **Proved,** of every change that any route can make to the stored data, including a route that's
 added later (src/promises.stet). This assumes that the store itself works, and that only this
-program has written to it.
+program has written to it. It all goes by the forms' current answers, whenever a revision arrives.
 - Every stored correction passes every rule of the survey as it now stands, and alters no confirmed
   field. Its values are the answers of a clean form in the same survey.
 - No way of passing the rules that spares the confirmed fields changes fewer fields than a stored
@@ -110,20 +144,32 @@ program has written to it.
   fields that a form with `no_donor` names, and an `impossible` form has no such way at all.
 - No more corrections borrow from a form than the limit allows. That counts the corrections
   themselves, and the store's index is proved to agree.
-- No form is removed, no stored answer is changed, and no confirmation is lost.
+- No form is removed, no original answer or stored revision is changed or lost, and no confirmation
+  is lost.
+- A form's current answers are its original answers with its revisions applied in order.
+- A confirmed answer changes only when a call-back on that question is stored.
 - Only an account with the chief's role changes a survey. That just one has it is only tested.
 
 **Proved** of the functions that the routes call. That the routes pass them the request, and send
 what they return, is only tested.
 - A submission or a confirmation that's accepted leaves the form with the answers that were sent,
-  and confirms the fields that it names and no others.
+  and confirms the fields that it names and no others. A form that's sent again keeps its current
+  answers, and newly confirms none that differs from the one that it sent.
 - A new form is accepted if it answers only the survey's questions, and confirms only valid answers.
   So is a later confirmation of valid answers, and the same form again, however the survey has
-  changed. The limit of 10,000 forms is checked after that.
-- A form is shown with its stored answers, confirmations and correction, and as `clean` only if it
-  passes.
-- A question's `needed_repair` counts each of the survey's forms in which it's blank, invalid or
-  among the fields to change, exactly once, and no other form.
+  changed, unless it newly confirms a revised answer. The limit of 10,000 forms is checked after
+  that.
+- A revision is accepted just if it repeats a stored one, or has the next number up to 50, names
+  only the survey's questions, and is a call-back with categories or a keying slip that changes no
+  confirmed answer. A new one is stored as it was sent, and any other stores nothing.
+- A call-back confirms just the fields that it names, and a keying slip confirms none. A revision
+  that changes an answer withdraws its form's correction. Of the other forms, it withdraws and lists
+  just those that the form can no longer lend to. The order of that list is only tested.
+- A form is shown with its stored answers, revisions, confirmations and correction, and as `clean`
+  only if it passes.
+- A question's `needed_repair` counts each of the survey's forms in which it's blank, invalid,
+  revised or among the fields to change, exactly once, and no other form. Its `revised` counts just
+  those whose current answer differs from the original.
 - A survey is called contradictory only if no form could pass it.
 
 It's also proved that every route but `POST /login` and `GET /healthz` needs a sign-in, and that
@@ -142,15 +188,16 @@ second, and against the limit of 10,000 forms.
   hundreds of clean forms and rules has to leave them the same. Rules that contradict each other
   only in an intricate way can go unnoticed, as when 12 questions must all differ in 11 categories.
 - The statuses, fields to change and loans that are shown, and the report's other counts. They're
-  compared with a plain model after each of a random series of submissions, confirmations, searches
-  and changes to the survey.
+  compared with a plain model after each of a random series of submissions, confirmations,
+  revisions, searches and changes to the survey. So are the statuses of refusals.
 - That answers are read from and written to JSON exactly, and the lists of broken rules and invalid
-  fields that are shown.
+  fields that are shown. A revision's `by` and `at`, and that data from before revisions opens.
 - Sign-in itself, which routes are the chief's, and that no reply to an outsider depends on whether
   a form exists.
 - That a start leaves one chief, who sees and can remove every other account. That's compared with a
   plain model over random starts, hirings and removals, and a handover is tried with crashes and
   disk faults. The compiler checks that only the code that runs at the start can set a role.
 - Requests that race, crashes and disk faults, in simulation. That includes that turns keep a
-  survey's searches apart. test/run.stet runs the built server with 200 questions, 1,000 rules and
-  10,000 forms, and searches a backlog while an assistant sends forms.
+  survey's searches apart, and that a search which a revision overtakes still succeeds.
+  test/run.stet runs the built server with 200 questions, 1,000 rules and 10,000 forms, and searches
+  a backlog while an assistant sends forms, and again while they send call-backs.
