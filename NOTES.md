@@ -1,7 +1,10 @@
 # Notes
 
 ## Open questions about the spec
-None.
+- **What should happen when the limit is lowered below what a form has already lent?** The ticket on
+  the donor limit says that the corrections stay, but keeping them all would break rule 4. For now
+  the limit is stored, with 204, and just the loans that exceed it are withdrawn. Would you rather
+  that the request were refused, or choose differently which forms keep their corrections?
 
 ## What must always hold
 1. A proposed correction passes every rule, as the rules stand now.
@@ -19,6 +22,8 @@ None.
 11. No correction rests on an answer that has been replaced, in its own form or among the values
     borrowed, even when a revision arrives during a search.
 12. A confirmed answer changes only by a call-back, and stays confirmed.
+13. Changing the limit alone never gives a form another donor or other values.
+14. Any other change to a survey withdraws all of its corrections.
 
 ## Other rules
 - Statuses, confirmations, searches, similarity and corrections go by a form's current answers. A
@@ -55,6 +60,10 @@ None.
   forms don't wait for a turn, and a revision is stored without one.
 - A survey is refused if a rule names an unknown question or category, or if the search shows that
   no form could pass. Storing the same survey again, even in another order, changes nothing.
+- A change to the limit alone searches nothing, and every form keeps its status and its correction.
+  The survey keeps the order that it was stored in, and later searches go by the new limit.
+- The exception is a donor that has lent more than the new limit. It keeps as many loans as that
+  allows, to the first ids, compared as text. Its other borrowers are `pending` until they're searched.
 - The chief may change the questions too. Forms keep their answers to one that's dropped, and are
   blank on one that's added.
 - Surveys and forms are never deleted. An assistant who forgets their password is removed and added
