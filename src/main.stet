@@ -20,10 +20,11 @@ import ./state { chief_role, database, State }
 import ./survey_routes
 import ./turns
 
-// A finding is saved in the same turn as a search, and findings are only withdrawn together in a
-// turn.
+// A finding is saved in the same turn as a search. Only in a turn are findings withdrawn together,
+// or a survey changed.
 claim before State.record(_, _, _) inside turns.in_turn { proposals.search_forms called }
 claim before State.withdraw_findings(_, _) inside turns.in_turn { true }
+claim before State.put_survey(_, _, _) inside turns.in_turn { true }
 
 fn add_routes(edit router: http.Router<Text>) {
   // Outsiders can only log in, and ask if the server is up.

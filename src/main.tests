@@ -545,8 +545,9 @@ test "a lower limit applies to the loans that were already made" with scenarios 
     _ = submit(ann, "donor", one_boat)
     for id in ["a", "b"] { _ = submit(ann, id, no_boats) }
     _ = chief.put("/surveys/2027", business_json.replace(`"donor_limit": 2`, `"donor_limit": 1`))
-    expect get_form(ann, "donor").int_at("loans") == 0
-    expect ann.post("/surveys/2027/corrections", "").int_at("proposed") == 1
+    expect get_form(ann, "donor").int_at("loans") == 1
+    expect ann.post("/surveys/2027/corrections", "").body
+      == `{"searched":1,"proposed":0,"next":null}`
     expect get_form(ann, "donor").int_at("loans") == 1
   })
 }
@@ -800,7 +801,7 @@ test "call-backs and keying slips revise forms, and the corrections follow" with
     // The revisions outlast their author, a change to the survey and a crash.
     kept = histories(chief)
     expect chief.delete("/assistants/{assistants_of(chief)[0].id}").status() == 204
-    _ = chief.put("/surveys/s", small_survey.replace(`"donor_limit": 2`, `"donor_limit": 3`))
+    _ = chief.put("/surveys/s", small_survey.replace(`"trust": 5`, `"trust": 6`))
     kill()
     start([])
     expect histories(chief) == kept and kept[0].revisions[2].by == "ann"
@@ -963,6 +964,100 @@ test "whatever fails, a revision is stored once, together with its withdrawals" 
     expect retry.status() == if is_stored { 200 } else { 201 }
     expect retry.int_at("revisions.size") == 1
     expect statuses(ann) == "F1 no_donor, F2 pending, F3 pending, F4 no_donor"
+  })
+}
+
+fn set_limit(client: TestClient, limit: Int, survey: Str = small_survey) -> Reply {
+  client.put("/surveys/s", survey.replace(`"donor_limit": 2`, "\"donor_limit\": {limit}"))
+}
+
+// All that's shown of the forms, and the report.
+fn work_done(client: TestClient) -> Text {
+  client.get("/surveys/s/forms").body + client.get("/surveys/s/report").body
+}
+
+const reordered_survey = `
+  {
+    "questions": {
+      "vat":    {"categories": ["no", "yes"], "trust": 5},
+      "boats":  {"categories": ["several", "one", "none"], "trust": 3},
+      "sector": {"categories": ["retail", "fishing"], "trust": 9}
+    },
+    "rules": {
+      "fishers have boats": {"when": {"sector": ["fishing"]}, "then": {"boats": ["several", "one"]}}
+    },
+    "donor_limit": 2
+  }
+  `
+
+test "changing only the limit keeps the corrections, and later searches go by it" with scenarios {
+  with_office((chief, ann) => {
+    expect set_limit(chief, 1).status() == 201
+    for at, line in ["fishing one no", "fishing none no", "fishing none yes"] {
+      _ = submit_small(ann, "F{at + 1}", line)
+    }
+
+    // A higher limit searches nothing.
+    expect statuses(ann) == "F1 clean, F2 borrows boats one from F1, F3 no_donor"
+    at_first = work_done(ann)
+    expect set_limit(chief, 2).status() == 204
+    expect ann.get("/surveys/s").int_at("donor_limit") == 2 and work_done(ann) == at_first
+
+    expect ann.post("/surveys/s/corrections", "").body == `{"searched":1,"proposed":1,"next":null}`
+    both = "F1 clean, F2 borrows boats one from F1, F3 borrows boats one from F1"
+    expect statuses(ann) == both and get_small(ann, "F1").int_at("loans") == 2
+
+    // Order is no difference, so a nearer donor doesn't replace F3's.
+    expect submit_small(ann, "F4", "fishing several yes").text_at("status") == "clean"
+    with_f4 = work_done(ann)
+    expect set_limit(chief, 5, reordered_survey).status() == 204
+    expect ann.get("/surveys/s").int_at("donor_limit") == 5 and work_done(ann) == with_f4
+    expect ann.post("/surveys/s/corrections", "").int_at("searched") == 0
+    expect statuses(ann) == "{both}, F4 clean"
+
+    // A lower limit counts the loans that were kept.
+    expect set_limit(chief, 3).status() == 204 and work_done(ann) == with_f4
+    for id in ["F5", "F6"] { _ = submit_small(ann, id, "fishing none no") }
+    expect statuses(ann)
+      == "{both}, F4 clean, F5 borrows boats one from F1, F6 borrows boats several from F4"
+
+    // Refusals and a crash change nothing.
+    with_six = work_done(ann)
+    expect set_limit(ann, 4).status() == 403 and set_limit(chief, -1).status() == 400
+    kill()
+    start([])
+    expect ann.get("/surveys/s").int_at("donor_limit") == 3 and work_done(ann) == with_six
+
+    // Any other change withdraws them all, and a new limit doesn't bring them back.
+    for limit in [4, 5] {
+      expect set_limit(chief, limit, small_survey.replace(`"trust": 5`, `"trust": 6`)).status()
+        == 204
+      expect statuses(ann) == "F1 clean, F2 pending, F3 pending, F4 clean, F5 pending, F6 pending"
+      for id in ["F1", "F4"] { expect get_small(ann, id).int_at("loans") == 0 }
+    }
+  })
+}
+
+test "a limit below a donor's loans withdraws just the excess, from the last ids" with scenarios {
+  with_office((chief, ann) => {
+    _ = set_limit(chief, 3)
+    _ = submit_small(ann, "A", "fishing one no")
+    _ = submit_small(ann, "B", "fishing several yes")
+    for id in ["F9", "F10", "F8"] { _ = submit_small(ann, id, "fishing none no") }
+    _ = submit_small(ann, "G", "fishing none yes")
+
+    (f10, g) = ("F10 borrows boats one from A", "G borrows boats several from B")
+    expect set_limit(chief, 2).status() == 204 and ann.get("/surveys/s").int_at("donor_limit") == 2
+    expect statuses(ann) == "A clean, B clean, {f10}, F8 borrows boats one from A, F9 pending, {g}"
+
+    // Raising it again searches nothing.
+    for limit in [1, 3] {
+      expect set_limit(chief, limit).status() == 204
+      expect statuses(ann) == "A clean, B clean, {f10}, F8 pending, F9 pending, {g}"
+    }
+
+    expect set_limit(chief, 0).status() == 204
+    expect statuses(ann) == "A clean, B clean, F10 pending, F8 pending, F9 pending, G pending"
   })
 }
 

@@ -30,9 +30,19 @@ pub data PlainReport is Json { forms: Int, statuses: Map<Text, Int>, questions: 
 pub data PlainOffice { survey: Survey, forms: List<PlainForm> = [] }
 
 pub fn PlainOffice.put_survey(edit self, survey: Survey) {
-  if survey == @survey { return }
-  @survey = survey
-  @withdraw_all()
+  @survey.donor_limit = survey.donor_limit
+  if survey != @survey {
+    @survey = survey
+    @withdraw_all()
+  }
+
+  // Each donor keeps as many of its first borrowers as the limit allows.
+  for at in 0..@forms.size {
+    donor = @forms[at].correction?.donor else continue
+    if @forms[..at].count(form => form.correction?.donor == donor) >= survey.donor_limit {
+      @forms[at] = @unsearched(@forms[at])
+    }
+  }
 }
 
 // This and `confirm` return the HTTP status.

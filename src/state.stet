@@ -7,7 +7,7 @@ import server/store
 import ./checking { Answers }
 import ./repair { Correction, Finding }
 import ./revision { Revision, Revisions, answer_after }
-import ./survey { Name, Survey }
+import ./survey { DonorLimit, Name, Survey }
 
 pub const assistant_role = 0
 pub const chief_role = 1
@@ -124,14 +124,41 @@ pub fn State.loans(self, key: FormKey) -> Int {
 
 pub fn State.has_correction(self, key: FormKey) -> Bool { @findings.get(key) is some(:proposed(_)) }
 
-// A new rule, trust or limit can spoil any finding, or allow a better one, so they're all
-// withdrawn.
+// A new question, category, trust or rule can spoil any finding, or allow a better one, so they're
+// all withdrawn. A new limit leaves them be, as far as it allows.
 pub fn State.put_survey(edit self, survey_id: Name, take survey: Frozen<Survey>) {
   claim @may_follow(old self)
-  claim identical(@surveys.row(survey_id), some(old survey))
+  claim @surveys.row(survey_id) == some(old survey)
 
-  @withdraw_findings(survey_id)
-  @surveys.put(survey_id, survey)
+  if @surveys.get(survey_id) is some(stored) and stored.is_same_but_for_limit(survey.value) {
+    if stored.donor_limit != survey.donor_limit { @set_limit(survey_id, survey.donor_limit) }
+  } else {
+    @withdraw_findings(survey_id)
+    @surveys.put(survey_id, survey)
+  }
+}
+
+fn State.set_limit(edit self, survey_id: Name, limit: DonorLimit) {
+  claim @may_follow(old self)
+
+  stored = @surveys.get(survey_id) else panic("only a stored survey has a limit")
+  @withdraw_excess(survey_id, limit)
+  @surveys.put(survey_id, Frozen.of(Survey { ..stored.value, donor_limit: limit }))
+}
+
+// Leaves each donor with at most `limit` loans. The first ids keep theirs, as a batch serves them
+// first.
+fn State.withdraw_excess(edit self, survey_id: Name, limit: DonorLimit) {
+  claim @may_follow(old self)
+
+  for key in reverse @findings.keys_in(:under(survey_id)) {
+    if @exceeds(key, limit) { @withdraw(key) }
+  }
+}
+
+// Whether the form borrows from a donor that has more than `limit` loans.
+fn State.exceeds(self, key: FormKey, limit: DonorLimit) -> Bool {
+  @findings.get(key) is some(:proposed(correction)) and @loans((key.0, correction.donor)) > limit
 }
 
 pub fn State.withdraw_findings(edit self, survey_id: Name) {
@@ -417,12 +444,32 @@ pub State is saved_state.Stored {
       after.is_within_limit((key.0, correction.donor))
     })
 
-    tx.guard_rule("no form lends more often than the limit", within_limit)
+    // A new correction could break this, and so could a lower limit.
+    limits_are_met = surveys.all_changes(before.surveys, (survey_id, _, new_survey) => {
+      survey = new_survey else return true
+      not findings.keys_in(:under(survey_id)).any(key => after.exceeds(key, survey.donor_limit))
+    })
 
-    // A new rule, trust or limit can spoil any finding, or allow a better one.
-    are_withdrawn =
-      surveys.all_changes(before.surveys, (survey_id, _, _) => findings.count_under(survey_id) == 0)
-    tx.guard_rule("a survey that changes has its findings withdrawn", are_withdrawn)
+    tx.guard_rule("no form lends more often than the limit", within_limit and limits_are_met)
+
+    // Anything but a new limit can spoil any finding, or allow a better one.
+    are_withdrawn = surveys.all_changes(before.surveys, (survey_id, old_survey, new_survey) => {
+      findings.count_under(survey_id) == 0
+        or old_survey is some(earlier)
+          and new_survey is some(survey)
+          and survey.is_same_but_for_limit(earlier.value)
+    })
+
+    tx.guard_rule("new questions or rules withdraw a survey's findings", are_withdrawn)
+
+    none_is_new = surveys.all_changes(before.surveys, (survey_id, _, _) => {
+      findings.all_changes(
+        before.findings,
+        (key, _, finding) => key.0 != survey_id or finding is none,
+      )
+    })
+
+    tx.guard_rule("a change to a survey gives no form another finding", none_is_new)
 
     // A request may break this rule. It has a message, so that gets 409 and not 500.
     within_quota = forms.all_changes(before.forms, ((survey_id, _), _, _) => {

@@ -95,12 +95,52 @@ test "a loan counts whatever it borrows, and only against that survey's form" {
   expect state.loans(("s", "clean")) == 0 and state.loans(("other", "clean")) == 1
 }
 
-test "a survey that changes has its findings withdrawn" {
+test "new questions or rules withdraw a survey's findings" {
+  var before = office(), changed = Survey { ..business(), donor_limit: each(2, 3) }
+  before.propose("a", "- one", "clean")
+  match each(0..3) {
+    0 => changed.questions["island"].trust = 7
+    1 => changed.questions["island"].categories.add("east")
+    else => _ = changed.rules.swap_remove("staff are paid")
+  }
+
+  expect refusal(before, chief_role, state => state.surveys.put("s", Frozen.of(changed)))
+    == "new questions or rules withdraw a survey's findings"
+}
+
+fn limited_to(donor_limit: DonorLimit) -> Frozen<Survey> {
+  Frozen.of(Survey { ..business(), donor_limit })
+}
+
+test "a limit can't be stored below the loans that stand" {
   var before = office()
   before.propose("a", "- one", "clean")
-  stricter = Frozen.of(Survey { ..business(), donor_limit: 0 })
-  expect refusal(before, chief_role, state => state.surveys.put("s", stricter))
-    == "a survey that changes has its findings withdrawn"
+  expect refusal(before, chief_role, state => state.surveys.put("s", limited_to(1))) is none
+  expect refusal(before, chief_role, state => state.surveys.put("s", limited_to(0)))
+    == "no form lends more often than the limit"
+}
+
+test "a change to a survey gives no form another finding" {
+  (id, changes, donor) =
+    each(("a", "- one", "twin"), ("a", "- one many", "clean"), ("b", "- one", "clean"))
+  var before = office()
+  before.forms.put(("s", "twin"), form_of("fishing one many high south"))
+  before.propose("a", "- one", "clean")
+  broken = refusal(before, chief_role, state => {
+    state.surveys.put("s", limited_to(3))
+    state.propose(id, changes, donor)
+  })
+
+  expect broken == "a change to a survey gives no form another finding"
+}
+
+test "a new limit leaves the findings that aren't corrections, and other surveys' loans" {
+  var state = office()
+  finding = each(Finding.no_donor(["boats"]), Finding.impossible, Finding.too_hard)
+  state.findings.put(("s", "a"), finding)
+  state.findings.put(("other", "a"), :proposed(Correction { donor: "clean", changes: Map() }))
+  state.put_survey("s", limited_to(each(0, 3)))
+  expect state.findings.get(("s", "a")) == finding and state.has_correction(("other", "a"))
 }
 
 fn confirmed_form(name: Name) -> Form {

@@ -25,6 +25,11 @@ pub type DonorLimit = Int where it >= 0
 pub data Survey { questions: Questions, rules: Rules, donor_limit: DonorLimit }
 pub Survey is Json
 
+// Whether the two differ at most in their limits. Order doesn't count.
+pub fn Survey.is_same_but_for_limit(self, other: Survey) -> Bool {
+  @questions == other.questions and @rules == other.rules
+}
+
 // A mistake in a rule. `path` is where it is in the survey's JSON.
 pub data Mistake { path: Text, kind: MistakeKind }
 pub type MistakeKind = requires_nothing | unknown_question | unknown_category

@@ -34,9 +34,9 @@ fn define(chief: Staff<Text>, request: Request, survey_id: Name, survey: Survey)
   }
 
   turns.in_turn(survey_id, () => database.write(request, chief, (state, _) => {
-    stored = state.surveys.get(survey_id)
-    if stored?.value != survey { state.put_survey(survey_id, Frozen.of(survey)) }
-    http.empty(if stored is none { 201 } else { 204 })
+    is_new = not state.surveys.has(survey_id)
+    state.put_survey(survey_id, Frozen.of(survey))
+    http.empty(if is_new { 201 } else { 204 })
   }))
 }
 

@@ -1,5 +1,5 @@
-// A search chooses donors by the loans that stand when it begins. So whatever makes a survey's
-// loans, or withdraws them all, takes its turn.
+// A search chooses donors by the loans and the limit that stand when it begins. So whatever makes a
+// survey's loans, withdraws them all or changes its limit takes its turn.
 import error
 import server/slots
 import ./survey { Name }
