@@ -142,23 +142,18 @@ fn State.set_limit(edit self, survey_id: Name, limit: DonorLimit) {
   claim @may_follow(old self)
 
   stored = @surveys.get(survey_id) else panic("only a stored survey has a limit")
-  @withdraw_excess(survey_id, limit)
+  for donor in @forms.keys_in(:under(survey_id)) { @withdraw_excess(donor, limit) }
   @surveys.put(survey_id, Frozen.of(Survey { ..stored.value, donor_limit: limit }))
 }
 
-// Leaves each donor with at most `limit` loans. The first ids keep theirs, as a batch serves them
+// Leaves the donor with at most `limit` loans. The first ids keep theirs, as a batch serves them
 // first.
-fn State.withdraw_excess(edit self, survey_id: Name, limit: DonorLimit) {
+fn State.withdraw_excess(edit self, donor: FormKey, limit: DonorLimit) {
   claim @may_follow(old self)
 
-  for key in reverse @findings.keys_in(:under(survey_id)) {
-    if @exceeds(key, limit) { @withdraw(key) }
+  for key in reverse @findings.all_with_key(it => it.donor, donor).keys() {
+    if @loans(donor) > limit { @withdraw(key) }
   }
-}
-
-// Whether the form borrows from a donor that has more than `limit` loans.
-fn State.exceeds(self, key: FormKey, limit: DonorLimit) -> Bool {
-  @findings.get(key) is some(:proposed(correction)) and @loans((key.0, correction.donor)) > limit
 }
 
 pub fn State.withdraw_findings(edit self, survey_id: Name) {
@@ -444,10 +439,10 @@ pub State is saved_state.Stored {
       after.is_within_limit((key.0, correction.donor))
     })
 
-    // A new correction could break this, and so could a lower limit.
-    limits_are_met = surveys.all_changes(before.surveys, (survey_id, _, new_survey) => {
-      survey = new_survey else return true
-      not findings.keys_in(:under(survey_id)).any(key => after.exceeds(key, survey.donor_limit))
+    // A lower limit could break it too.
+    limits_are_met = surveys.all_changes(before.surveys, (survey_id, _, _) => {
+      findings.count_under(survey_id) == 0
+        or forms.keys_in(:under(survey_id)).all(donor => after.is_within_limit(donor))
     })
 
     tx.guard_rule("no form lends more often than the limit", within_limit and limits_are_met)
@@ -462,11 +457,8 @@ pub State is saved_state.Stored {
 
     tx.guard_rule("new questions or rules withdraw a survey's findings", are_withdrawn)
 
-    none_is_new = surveys.all_changes(before.surveys, (survey_id, _, _) => {
-      findings.all_changes(
-        before.findings,
-        (key, _, finding) => key.0 != survey_id or finding is none,
-      )
+    none_is_new = surveys.all_changes(before.surveys, (_, _, _) => {
+      findings.all_new_values(before.findings, finding => finding, _ => false)
     })
 
     tx.guard_rule("a change to a survey gives no form another finding", none_is_new)
