@@ -12,7 +12,7 @@ import ./plain_accounts { PlainAccounts }
 import ./plain_office { PlainForm, PlainOffice, PlainReport, PlainRevision }
 import ./revision { Revision }
 import ./samples { answers_of, business, business_json }
-import ./survey { Name }
+import ./survey { Name, Survey }
 import ./worlds
 
 fn with_server(scenario: fn()) {
@@ -1061,6 +1061,55 @@ test "a limit below a donor's loans withdraws just the excess, from the last ids
   })
 }
 
+test "any other difference withdraws every correction, with or without a new limit" with scenarios {
+  (stored, changed) = each(
+    (`"vat"`, `"tax"`),
+    (`["yes", "no"]`, `["yes", "no", "exempt"]`),
+    (`"trust": 9`, `"trust": 8`),
+    (`["one", "several"]}}`, `["one"]}}`),
+    (`"fishers have boats"`, `"boats"`),
+  )
+
+  with_four_forms((chief, ann) => {
+    expect set_limit(chief, each(2, 3), small_survey.replace(stored, changed)).status() == 204
+    expect statuses(ann).ends_with("F2 pending, F3 pending, F4 pending")
+  })
+}
+
+// F1 has lent to F2 and F3, and F4 wants its boats too.
+test "a lower limit that races with searches and a revision overdraws no donor" with scenarios {
+  set_time_limit(120s)
+  with_four_forms((chief, ann) => {
+    _ = set_limit(chief, 4)
+    replies = simulate(only: [], () => tasks.map_index(4, i => match i {
+      0 => ann.post("/surveys/s/corrections", "")
+      1 => submit_small(ann, "F5", "fishing none no")
+      2 => revise(ann, "F3", 1, "call_back", `{"vat":"yes"}`)
+      else => set_limit(chief, 1)
+    }))
+
+    expect replies.map(reply => reply.status()) == [200, 201, 201, 204]
+    expect statuses(ann).starts_with("F1 clean, F2 borrows boats one from F1, F3 clean")
+    expect get_small(ann, "F1").int_at("loans") == 1
+  })
+}
+
+test "whatever fails, a lower limit is stored together with its withdrawals" with scenarios {
+  set_time_limit(120s)
+  with_four_forms((chief, ann) => {
+    before = work_done(ann)
+    reply = simulate(() => set_limit(chief, 1))
+    lowered = "F1 clean, F2 borrows boats one from F1, F3 pending, F4 no_donor"
+    if ann.get("/surveys/s").int_at("donor_limit") == 1 {
+      expect statuses(ann) == lowered
+    } else {
+      expect reply.end is not :status(204) and work_done(ann) == before
+    }
+
+    expect set_limit(chief, 1).status() == 204 and statuses(ann) == lowered
+  })
+}
+
 fn old_data_or_main() -> u8 {
   if Env.get("BUILD") != "old" { return main() }
   old_data.write(small_survey) catch e { panic("{e}") }
@@ -1176,7 +1225,7 @@ test "the server agrees with a plain model after each of many random requests" (
       expect chief.put(path, json.encode(offices[offices.size - 1].survey)).status() == 201
     }
 
-    for _ in 0..70 {
+    for _ in 0..78 {
       chosen = if rng.below(4) == 0 { 0 } else { 1 }
       send_random_request(edit rng, chief, paths[chosen], edit offices[chosen])
       for at, path in paths {
@@ -1206,7 +1255,7 @@ fn listed_forms(client: TestClient, path: Str) -> List<PlainForm> {
 fn send_random_request(edit rng: Rng, chief: TestClient, path: Str, edit office: PlainOffice) {
   id = Name("{rng.below(16)}")
   fields = office.survey.questions.keys().filter(_ => rng.below(4) == 0)
-  match rng.below(28) {
+  match rng.below(31) {
     0..=10 => {
       answers = match (rng.below(6), office.form(id)) {
         (0..=3, some(stored)) => stored.answers
@@ -1229,6 +1278,19 @@ fn send_random_request(edit rng: Rng, chief: TestClient, path: Str, edit office:
         == office.search_page(after, limit)
     }
     20..=27 => send_random_revision(edit rng, chief, path, edit office)
+    28..=30 => {
+      // This changes only the limit, and the order of the questions.
+      var questions = office.survey.questions.map((name, question) => (name, question))
+      rng.shuffle(edit questions)
+      survey = Survey {
+        ..office.survey,
+        questions: Map.of_pairs(questions),
+        donor_limit: rng.below(4),
+      }
+
+      expect chief.put(path, json.encode(survey)).status() == 204
+      office.put_survey(survey)
+    }
     else => match rng.below(4) {
       0 => {
         expect chief.delete("{path}/corrections").status() == 204

@@ -122,6 +122,27 @@ fn check_revisions(api: web.Client) {
   }
 }
 
+// Returns the report under the new limit.
+fn set_limit(api: web.Client, donor_limit: Int) -> Report {
+  _ = put(api, "/surveys/big", json.encode(Survey { ..largest_survey(), donor_limit }))
+  api.get_json<Report>("/surveys/big/report")
+}
+
+// No donor has lent twice, so only a limit of 0 withdraws anything.
+fn check_limits(api: web.Client, report: Report) {
+  for limit in [form_count, 1] {
+    if set_limit(api, limit) != report { panic("a limit of {limit} has changed the report") }
+  }
+
+  for limit in [0, 1] {
+    if set_limit(api, limit).statuses["pending"] != faulty_count {
+      panic("a correction has outlasted a limit of 0")
+    }
+  }
+
+  search_backlog(api)
+}
+
 // Starts the server, and waits until it says that it's ready.
 fn start() -> exec.Child {
   program = settings.program("PROGRAM") else panic("PROGRAM isn't set")
@@ -190,6 +211,7 @@ fn main() {
     }
   }
 
+  check_limits(api, report)
   check_revisions(api)
 
   // With every question replaced, each form is blank on all of them.
