@@ -134,3 +134,27 @@ spec fn State.has_room_for(self, key: FormKey, form: Form) -> Bool {
       or @findings.row(key) is none
         and every other: FormKey { not @is_spoiled(other, key, survey.value, form.current()) })
 }
+
+spec fn differs_only_in_limit(earlier: Survey, survey: Survey) -> Bool {
+  earlier == Survey { ..survey, donor_limit: earlier.donor_limit }
+}
+
+// Every finding is as it was, unless it's a correction whose donor had lent more than `limit`. Such
+// a donor keeps as many loans as that allows.
+spec fn State.withdraws_just_excess(self, earlier: State, survey_id: Name, limit: Int) -> Bool {
+  (every key: FormKey {
+    identical(@findings.row(key), earlier.findings.row(key))
+      or @findings.row(key) is none and key.0 == survey_id and earlier.is_overdrawn(key, limit)
+  })
+    and every donor: FormKey {
+      if donor.0 == survey_id {
+        borrowers(@findings, donor) >= min(borrowers(earlier.findings, donor), limit)
+      }
+    }
+}
+
+// The form's correction borrows from a donor that has more than `limit` loans.
+spec fn State.is_overdrawn(self, key: FormKey, limit: Int) -> Bool {
+  @findings.row(key) is some(:proposed(correction))
+    and borrowers(@findings, (key.0, correction.donor)) > limit
+}

@@ -129,6 +129,18 @@ pub fn State.has_correction(self, key: FormKey) -> Bool { @findings.get(key) is 
 pub fn State.put_survey(edit self, survey_id: Name, take survey: Frozen<Survey>) {
   claim @may_follow(old self)
   claim @surveys.row(survey_id) == some(old survey)
+  claim identical(@forms, old @forms)
+  claim if (old self).surveys.row(survey_id) is some(earlier)
+      and differs_only_in_limit(earlier.value, (old survey).value) {
+    @withdraws_just_excess(old self, survey_id, (old survey).donor_limit)
+  } else {
+    every key: FormKey {
+      identical(
+        @findings.row(key),
+        if key.0 == survey_id { none } else { (old self).findings.row(key) },
+      )
+    }
+  }
 
   if @surveys.get(survey_id) is some(stored) and stored.is_same_but_for_limit(survey.value) {
     if stored.donor_limit != survey.donor_limit { @set_limit(survey_id, survey.donor_limit) }
@@ -139,10 +151,34 @@ pub fn State.put_survey(edit self, survey_id: Name, take survey: Frozen<Survey>)
 }
 
 fn State.set_limit(edit self, survey_id: Name, limit: DonorLimit) {
-  claim @may_follow(old self)
+  claim @may_follow(old self) and identical(@forms, old @forms)
+  claim @withdraws_just_excess(old self, survey_id, limit)
+  claim (old self).surveys.row(survey_id) is some(earlier)
+    and @surveys.row(survey_id) is some(survey)
+    and identical(survey.value, Survey { ..earlier.value, donor_limit: limit })
 
   stored = @surveys.get(survey_id) else panic("only a stored survey has a limit")
-  for donor in @forms.keys_in(:under(survey_id)) { @withdraw_excess(donor, limit) }
+  donors = @forms.keys_in(:under(survey_id))
+  for done, donor in donors {
+    invariant @may_follow(old self)
+    invariant identical(@forms, old @forms) and identical(@surveys, old @surveys)
+    invariant every key: FormKey {
+      identical(@findings.row(key), (old self).findings.row(key))
+        or @findings.row(key) is none and key.0 == survey_id and (old self).is_overdrawn(key, limit)
+    }
+
+    invariant every other: FormKey {
+      borrowers(@findings, other)
+        == if donors[..done].has(other) {
+          min(borrowers((old self).findings, other), limit)
+        } else {
+          borrowers((old self).findings, other)
+        }
+    }
+
+    @withdraw_excess(donor, limit)
+  }
+
   @surveys.put(survey_id, Frozen.of(Survey { ..stored.value, donor_limit: limit }))
 }
 
@@ -150,8 +186,38 @@ fn State.set_limit(edit self, survey_id: Name, limit: DonorLimit) {
 // first.
 fn State.withdraw_excess(edit self, donor: FormKey, limit: DonorLimit) {
   claim @may_follow(old self)
+  claim identical(@forms, old @forms) and identical(@surveys, old @surveys)
+  claim borrowers(@findings, donor) == min(borrowers(old @findings, donor), limit)
+  claim every other: FormKey {
+    other == donor or borrowers(@findings, other) == borrowers(old @findings, other)
+  }
 
-  for key in reverse @findings.all_with_key(it => it.donor, donor).keys() {
+  claim every key: FormKey {
+    identical(@findings.row(key), (old self).findings.row(key))
+      or @findings.row(key) is none
+        and (old self).findings.row(key) is some(finding)
+        and borrows(key, finding, donor)
+        and borrowers(old @findings, donor) > limit
+  }
+
+  keys = @findings.all_with_key(it => it.donor, donor).keys()
+  spec lent = borrowers(@findings, donor)
+  for at, key in reverse keys {
+    invariant @may_follow(old self)
+    invariant identical(@forms, old @forms) and identical(@surveys, old @surveys)
+    invariant min(lent, limit) <= borrowers(@findings, donor) <= lent
+    invariant every other: FormKey {
+      other == donor or borrowers(@findings, other) == borrowers(old @findings, other)
+    }
+
+    invariant every id: FormKey {
+      identical(@findings.row(id), (old self).findings.row(id))
+        or @findings.row(id) is none and keys[at..].has(id) and lent > limit
+    }
+
+    invariant borrowers(@findings, donor) <= limit
+      or every id in keys[at..] { @findings.row(id) is none }
+
     if @loans(donor) > limit { @withdraw(key) }
   }
 }
