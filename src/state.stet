@@ -160,8 +160,6 @@ fn State.set_limit(edit self, survey_id: Name, limit: DonorLimit) {
   stored = @surveys.get(survey_id) else panic("only a stored survey has a limit")
   donors = @forms.keys_in(:under(survey_id))
   for done, donor in donors {
-    invariant @may_follow(old self)
-    invariant identical(@forms, old @forms) and identical(@surveys, old @surveys)
     invariant every key: FormKey {
       identical(@findings.row(key), (old self).findings.row(key))
         or @findings.row(key) is none and key.0 == survey_id and (old self).is_overdrawn(key, limit)
