@@ -80,6 +80,23 @@ The report still counts F2's boats as having needed repair, and now as `revised`
 - **If you get no reply,** send the same revision again. If it was stored you get 200, with
   `withdrawn` empty, and `GET /surveys/2027/forms?status=pending` lists the forms that are waiting.
 
+## Changing the donor limit
+
+The chief stores the survey again, with another `donor_limit` and the same questions and rules, in
+any order. This makes it 3:
+
+    api PUT /surveys/2027 "$(api GET /surveys/2027 | sed 's/"donor_limit":[0-9]*/"donor_limit":3/')"
+
+The corrections stay, with the same donors and values. Nothing is searched, so after raising the
+limit, send `POST /surveys/2027/corrections` to find donors for the forms that are waiting.
+
+- **If a form has already lent more than the new limit,** it keeps as many loans as that allows, to
+  the forms whose ids come first as text. Its other borrowers lose their corrections and are
+  `pending`, and the next search may give them other donors. Raising the limit again doesn't bring
+  those corrections back, so first look at the `loans` in `GET /surveys/2027/forms?status=clean`.
+- **If a question, category, trust or rule differs too,** every correction is withdrawn.
+- **To start afresh** under the new limit, send `DELETE /surveys/2027/corrections`, and then search.
+
 ## Handing over to a new chief
 
 The office has one chief. Stop the service, and start it on the same data with a new name:
@@ -105,7 +122,7 @@ form. If they've left, find their id by `GET /assistants`, and send `DELETE /ass
 | `POST /login` | anyone | Takes `name` and `password`, and returns a `token` |
 | `POST /logout`, `POST /password` | the office | The second takes `old_password` and `new_password` |
 | `GET`, `POST /assistants`, `DELETE /assistants/ID` | the chief | A new one needs a `name` and a `password` |
-| `PUT /surveys/S` | the chief | Stores the questions, rules and limit. A change withdraws the survey's corrections |
+| `PUT /surveys/S` | the chief | Stores the questions, rules and limit. A change to the questions or rules withdraws the survey's corrections. A new limit withdraws only the loans that exceed it |
 | `GET /surveys`, `GET /surveys/S` | the office | Lists the surveys, or shows one |
 | `PUT /surveys/S/forms/F` | the office | Takes `answers`, and optionally `confirmed`, and searches for a correction |
 | `GET /surveys/S/forms/F` | the office | Shows a form. A clean one has its count of `loans` |
@@ -130,7 +147,8 @@ forms. Its JSON may take 1 MiB, and a name or an answer 200 bytes. With 1,500 fo
 a correction takes about 30 ms. With 10,000 of 200, it takes about a second, or ten if every rule is
 as large as it may be. The slowest found in trials took 80 s: one answer broke 999 such rules, and
 none of 9,900 clean forms fitted. A survey's searches run one at a time. Storing a revision takes up
-to 0.2 s on the largest form, and up to 1.5 s if it withdraws 9,999 of the largest corrections.
+to 0.2 s on the largest form, and up to 1.5 s if it withdraws 9,999 of the largest corrections. A
+new limit takes 0.05 s if it keeps that many, and about a second if it withdraws them.
 
 ## What's proved, and what isn't
 
@@ -165,6 +183,10 @@ what they return, is only tested.
 - A call-back confirms just the fields that it names, and a keying slip confirms none. A revision
   that changes an answer withdraws its form's correction. Of the other forms, it withdraws and lists
   just those that the form can no longer lend to. The order of that list is only tested.
+- Storing a survey that differs only in its limit stores that limit, and gives no form another
+  correction or status, except to withdraw corrections whose donor had lent more than it allows. Such
+  a donor keeps as many loans as it may. Which ones it keeps is only tested. Any other change to a
+  survey withdraws all of its corrections, and no other survey's.
 - A form is shown with its stored answers, revisions, confirmations and correction, and as `clean`
   only if it passes.
 - A question's `needed_repair` counts each of the survey's forms in which it's blank, invalid,
@@ -173,12 +195,14 @@ what they return, is only tested.
 - A survey is called contradictory only if no form could pass it.
 
 It's also proved that every route but `POST /login` and `GET /healthz` needs a sign-in, and that
-a search's findings are saved, or a survey's withdrawn, only by a request that holds a turn.
+a search's findings are saved, a survey's withdrawn or its limit changed only by a request that
+holds a turn.
 
 **Checked at run time.** The search is proved to miss nothing smaller, but not that what it finds
 will pass. So the first promise holds because each correction is checked before it's saved, and a
 bad one would fail its request. The store also checks every change against each promise but the
-second, and against the limit of 10,000 forms.
+second, and against the limit of 10,000 forms. It checks that a change to a survey adds or alters no
+correction, and leaves none standing if the questions or rules differ.
 
 **Only tested:**
 - That the search finishes and doesn't say `too_hard`, that the fields named for `no_donor` would
@@ -200,4 +224,5 @@ second, and against the limit of 10,000 forms.
 - Requests that race, crashes and disk faults, in simulation. That includes that turns keep a
   survey's searches apart, and that a search which a revision overtakes still succeeds.
   test/run.stet runs the built server with 200 questions, 1,000 rules and 10,000 forms, and searches
-  a backlog while an assistant sends forms, and again while they send call-backs.
+  a backlog while an assistant sends forms, and again while they send call-backs. It also raises and
+  lowers the limit.
