@@ -156,10 +156,12 @@ new limit takes 0.05 s if it keeps that many, and about a second if it withdraws
 added later (src/promises.stet). This assumes that the store itself works, and that only this
 program has written to it. It all goes by the forms' current answers, whenever a revision arrives.
 - Every stored correction passes every rule of the survey as it now stands, and alters no confirmed
-  field. Its values are the answers of a clean form in the same survey.
-- No way of passing the rules that spares the confirmed fields changes fewer fields than a stored
-  correction does, or as many with less trust in total (src/smallest.stet). The same goes for the
-  fields that a form with `no_donor` names, and an `impossible` form has no such way at all.
+  field. Its values are the answers of a clean form in the same survey. This holds because each
+  correction is checked before it's saved, and a bad one would fail its request.
+- A stored correction is the smallest. Without altering a confirmed field, the form can't pass by
+  changing fewer fields, or as many with less trust in total (src/smallest.stet). Nothing smaller
+  than a `no_donor` form's `fields_to_change` would do either, and nothing at all for an `impossible`
+  form. That a form gets a correction when it could have one isn't proved.
 - No more corrections borrow from a form than the limit allows. That counts the corrections
   themselves, and the store's index is proved to agree.
 - No form is removed, no original answer or stored revision is changed or lost, and no confirmation
@@ -169,40 +171,39 @@ program has written to it. It all goes by the forms' current answers, whenever a
 - Only an account with the chief's role changes a survey. That just one has it is only tested.
 
 **Proved** of the functions that the routes call. That the routes pass them the request, and send
-what they return, is only tested.
+what they return, is only tested. What a function accepts can still be refused for its size: a survey
+holds 10,000 forms, and the JSON of a form, confirmation or revision may take 256 KiB.
 - A submission or a confirmation that's accepted leaves the form with the answers that were sent,
   and confirms the fields that it names and no others. A form that's sent again keeps its current
   answers, and newly confirms none that differs from the one that it sent.
 - A new form is accepted if it answers only the survey's questions, and confirms only valid answers.
-  So is a later confirmation of valid answers, and the same form again, however the survey has
-  changed, unless it newly confirms a revised answer. The limit of 10,000 forms is checked after
-  that.
+  So is a later confirmation of valid answers. The same form is accepted again, however the survey
+  has changed, unless it newly confirms an answer that's blank, invalid or revised.
 - A revision is accepted just if it repeats a stored one, or has the next number up to 50, names
   only the survey's questions, and is a call-back with categories or a keying slip that changes no
   confirmed answer. A new one is stored as it was sent, and any other stores nothing.
 - A call-back confirms just the fields that it names, and a keying slip confirms none. A revision
-  that changes an answer withdraws its form's correction. Of the other forms, it withdraws and lists
-  just those that the form can no longer lend to. The order of that list is only tested.
-- Storing a survey that differs only in its limit stores that limit, and gives no form another
-  correction or status, except to withdraw corrections whose donor had lent more than it allows. Such
-  a donor keeps as many loans as it may. Which ones it keeps is only tested. Any other change to a
-  survey withdraws all of its corrections, and no other survey's.
+  that changes an answer withdraws its form's correction. Other forms lose theirs, and are listed,
+  just if the revised form can no longer lend to them. The order of that list is only tested.
+- Changing only the limit stores it, and leaves every correction and status as it was, unless a
+  donor has lent more than the new limit. That donor keeps as many loans as it may, and the rest are
+  withdrawn. Which ones it keeps is only tested.
+- Any other change to a survey withdraws all of its corrections, and no other survey's.
 - A form is shown with its stored answers, revisions, confirmations and correction, and as `clean`
   only if it passes.
 - A question's `needed_repair` counts each of the survey's forms in which it's blank, invalid,
   revised or among the fields to change, exactly once, and no other form. Its `revised` counts just
-  those whose current answer differs from the original.
+  those whose current answer differs from the original. A form that's `pending`, `impossible` or
+  `too_hard` has no fields to change, so its broken rules add nothing to these counts.
 - A survey is called contradictory only if no form could pass it.
 
-It's also proved that every route but `POST /login` and `GET /healthz` needs a sign-in, and that
-a search's findings are saved, a survey's withdrawn or its limit changed only by a request that
-holds a turn.
+It's also proved that every route but `POST /login` and `GET /healthz` needs a sign-in, and that a
+request waits for a turn before it saves a search's results, changes a survey or withdraws all of
+its corrections.
 
-**Checked at run time.** The search is proved to miss nothing smaller, but not that what it finds
-will pass. So the first promise holds because each correction is checked before it's saved, and a
-bad one would fail its request. The store also checks every change against each promise but the
-second, and against the limit of 10,000 forms. It checks that a change to a survey adds or alters no
-correction, and leaves none standing if the questions or rules differ.
+**Checked at run time.** The store also checks every change against the first list above, apart from
+a correction's being the smallest, and against the limit of 10,000 forms. It checks that a change to
+a survey adds or alters no correction, and leaves none standing if the questions or rules differ.
 
 **Only tested:**
 - That the search finishes and doesn't say `too_hard`, that the fields named for `no_donor` would
@@ -211,6 +212,8 @@ correction, and leaves none standing if the questions or rules differ.
   have 60 overlapping rules on 9 questions, or have up to 999 categories a question. Adding
   hundreds of clean forms and rules has to leave them the same. Rules that contradict each other
   only in an intricate way can go unnoticed, as when 12 questions must all differ in 11 categories.
+  Beyond what's tested, even one wrong answer can be `too_hard` when a donor fits, given a long chain
+  of rules and thousands of clean forms (REVIEWS.md).
 - The statuses, fields to change and loans that are shown, and the report's other counts. They're
   compared with a plain model after each of a random series of submissions, confirmations,
   revisions, searches and changes to the survey. So are the statuses of refusals.
