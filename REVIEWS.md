@@ -14,8 +14,8 @@ of 1. It has 89 rules: for N from 1 to 89, when `qN` is yes, the question before
    `POST /surveys/s/corrections`.
 
 **Right answer.** X borrows `q89` no from D again. That's still the only one-field correction, and D
-is still the only form that fits, and has no loans. SPEC.md asks for that correction, and README.md
-says that adding clean forms has to leave the findings the same.
+is still the only form that fits, and has no loans. SPEC.md asks for that correction. The program
+does allow `too_hard`, but no owner would want more clean forms to cost a form its correction.
 
 **What it did.** After half a second the search had `searched` 1 and `proposed` 0. X is `too_hard`,
 with no `fields_to_change`, and stays so when it's searched again. The report's `needed_repair` for
