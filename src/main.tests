@@ -1110,6 +1110,53 @@ test "whatever fails, a lower limit is stored together with its withdrawals" wit
   })
 }
 
+// `small_survey`, with these questions in place of vat.
+fn small_survey_with(names: [Name]) -> Text {
+  var survey = json.decode<Survey>(small_survey)
+  question = survey.questions.swap_remove("vat") else panic("it asks about vat")
+  for name in names { survey.questions[name] = question }
+  json.encode(survey)
+}
+
+test "a confirmed question can't be respelled or dropped" with scenarios {
+  with_office((chief, ann) => {
+    _ = chief.put("/surveys/s", small_survey)
+    _ = submit_small(ann, "D", "fishing one yes")
+    _ = submit_small(ann, "F", "fishing none no", confirmed: `["vat"]`)
+    expect statuses(ann) == "D clean, F borrows boats one from D"
+
+    (survey, work) = (ann.get("/surveys/s").body, work_done(ann))
+    for changed in [small_survey_with(["VAT"]), small_survey_with([])] {
+      reply = chief.put("/surveys/s", changed)
+      expect reply.status() == 409 and reply.text_at("error") == "confirmed_question"
+      expect reply.text_at("field") == "questions.vat"
+      expect ann.get("/surveys/s").body == survey and work_done(ann) == work
+    }
+
+    // A survey that's bad in itself is refused for that.
+    for rule in [`{"then":{"staff":["few"]}}`, `{"then":{"sector":["fishing"],"boats":["none"]}}`] {
+      bad = small_survey_with(["VAT"]).replace(`"rules":{`, "\"rules\":\{\"bad\":{rule},")
+      expect chief.put("/surveys/s", bad).status() == 400
+    }
+  })
+}
+
+test "a call-back keeps its question in its own survey, and other questions come and go"
+    with scenarios {
+  with_office((chief, ann) => {
+    for id in ["s", "t"] {
+      _ = chief.put("/surveys/{id}", small_survey)
+      expect ann.put("/surveys/{id}/forms/F", clean_form).status() == 201
+    }
+
+    expect revise(ann, "F", 1, "call_back", `{"vat":"yes"}`).status() == 201
+    expect chief.put("/surveys/s", small_survey_with([])).status() == 409
+    expect chief.put("/surveys/t", small_survey_with([])).status() == 204
+    expect chief.put("/surveys/s", small_survey_with(["vat", "online"])).status() == 204
+    expect chief.put("/surveys/s", small_survey).status() == 204
+  })
+}
+
 fn old_data_or_main() -> u8 {
   if Env.get("BUILD") != "old" { return main() }
   old_data.write(small_survey) catch e { panic("{e}") }
