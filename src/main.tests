@@ -1157,6 +1157,26 @@ test "a call-back keeps its question in its own survey, and other questions come
   })
 }
 
+test "of a confirmation and the dropping of its question, just one is stored" with scenarios {
+  means = each(0..4)
+  with_four_forms((chief, ann) => {
+    replies = simulate(only: [], () => tasks.map_index(2, i => {
+      if i == 0 { return chief.put("/surveys/s", small_survey_with(["VAT"])) }
+      match means {
+        0 => ann.post("/surveys/s/forms/F2/confirmations", `{"confirmed":["vat"]}`)
+        1 => revise(ann, "F2", 1, "call_back", `{"vat":"yes"}`)
+        2 => submit_small(ann, "F2", "fishing none no", confirmed: `["vat"]`)
+        else => submit_small(ann, "F5", "fishing none no", confirmed: `["vat"]`)
+      }
+    }))
+
+    is_confirmed = listed_forms(ann, "/surveys/s/forms").any(form => form.confirmed.has("vat"))
+    expect ann.get("/surveys/s").contains(`"vat"`) == is_confirmed
+    expect replies.map(reply => reply.status())
+      == if is_confirmed { [409, [200, 201][means % 2]] } else { [204, 400] }
+  })
+}
+
 fn old_data_or_main() -> u8 {
   if Env.get("BUILD") != "old" { return main() }
   old_data.write(small_survey) catch e { panic("{e}") }
@@ -1335,8 +1355,7 @@ fn send_random_request(edit rng: Rng, chief: TestClient, path: Str, edit office:
         donor_limit: rng.below(4),
       }
 
-      expect chief.put(path, json.encode(survey)).status() == 204
-      office.put_survey(survey)
+      expect chief.put(path, json.encode(survey)).status() == office.put_survey(survey)
     }
     else => match rng.below(4) {
       0 => {
@@ -1351,8 +1370,7 @@ fn send_random_request(edit rng: Rng, chief: TestClient, path: Str, edit office:
           else => _ = survey.rules.swap_remove("r{rng.below(3)}")
         }
 
-        expect chief.put(path, json.encode(survey)).status() == 204
-        office.put_survey(survey)
+        expect chief.put(path, json.encode(survey)).status() == office.put_survey(survey)
       }
     }
   }

@@ -29,7 +29,11 @@ pub data PlainReport is Json { forms: Int, statuses: Map<Text, Int>, questions: 
 // right answers. The forms are in the order of their ids.
 pub data PlainOffice { survey: Survey, forms: List<PlainForm> = [] }
 
-pub fn PlainOffice.put_survey(edit self, survey: Survey) {
+// This, `submit` and `confirm` return the HTTP status.
+pub fn PlainOffice.put_survey(edit self, survey: Survey) -> Int {
+  dropped = @survey.questions.keys().filter(name => not survey.questions.has(name))
+  if @forms.any(form => dropped.any(name => form.confirmed.has(name))) { return 409 }
+
   @survey.donor_limit = survey.donor_limit
   if survey != @survey {
     @survey = survey
@@ -43,9 +47,10 @@ pub fn PlainOffice.put_survey(edit self, survey: Survey) {
       @forms[at] = @unsearched(@forms[at])
     }
   }
+
+  204
 }
 
-// This and `confirm` return the HTTP status.
 pub fn PlainOffice.submit(edit self, id: Name, answers: Answers, confirmed: [Name]) -> Int {
   if @form(id) is some(stored) {
     if stored.answers != answers { return 409 }

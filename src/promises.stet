@@ -3,7 +3,27 @@ part of state
 
 // What each method that edits the State claims. A new State keeps the promises, so all do.
 pub spec fn State.may_follow(self, earlier: State) -> Bool {
-  @keeps_forms_of(earlier) and if earlier.keeps_promises() { @keeps_promises() }
+  @keeps_forms_of(earlier)
+    and @strands_no_confirmation(earlier)
+    and if earlier.keeps_promises() { @keeps_promises() }
+}
+
+// Every confirmed field is a question of its survey. Older data may have some that aren't, but
+// there's never another, whether it's the survey or the form that changes.
+spec fn State.strands_no_confirmation(self, earlier: State) -> Bool {
+  every key: FormKey {
+    every name: Name {
+      if @is_stranded(key, name) { earlier.is_stranded(key, name) }
+    }
+  }
+}
+
+spec fn State.is_stranded(self, key: FormKey, name: Name) -> Bool {
+  @forms.row(key) is some(form) and form.confirmed.has(name) and not @asks(key.0, name)
+}
+
+pub spec fn State.asks(self, survey_id: Name, name: Name) -> Bool {
+  @surveys.row(survey_id) is some(survey) and survey.questions.has(name)
 }
 
 // Under the survey and the confirmations as they now stand, every finding is the smallest and every

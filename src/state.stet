@@ -283,6 +283,7 @@ pub fn State.record(edit self, key: FormKey, take finding: Finding) -> Bool {
 // Marks fields as confirmed with the respondent. A correction that leaves them alone is still the
 // smallest, so it stays. Any other finding is withdrawn.
 pub fn State.confirm(edit self, key: FormKey, fields: Set<Name>) {
+  proved require every name in fields { @asks(key.0, name) or @is_stranded(key, name) }
   claim @may_follow(old self)
   claim identical(@surveys, old @surveys) and @forms.differs_only_at(old @forms, key)
   claim every other: FormKey {
@@ -324,6 +325,7 @@ pub fn State.confirm(edit self, key: FormKey, fields: Set<Name>) {
 // Returns the ids of the other forms that lose their corrections, in order.
 pub fn State.revise(edit self, key: FormKey, take revision: Revision) -> List<Name> {
   proved require @forms.row(key) is some(form) and form.may_take(revision)
+  proved require every name, _ in revision.answers { @asks(key.0, name) }
   claim @may_follow(old self)
   claim @forms.row(key) is some(form)
     and (old self).forms.row(key) is some(earlier)
