@@ -1,11 +1,5 @@
 # Notes
 
-## Open questions about the spec
-- **What should happen when the limit is lowered below what a form has already lent?** The ticket on
-  the donor limit says that the corrections stay, but keeping them all would break rule 4. For now
-  the limit is stored, with 204, and just the loans that exceed it are withdrawn. Would you rather
-  that the request were refused, or choose differently which forms keep their corrections?
-
 ## What must always hold
 1. A proposed correction passes every rule, as the rules stand now.
 2. A proposed correction never alters a field that was confirmed with the respondent.
@@ -24,6 +18,8 @@
 12. A confirmed answer changes only by a call-back, and stays confirmed.
 13. Changing the limit alone never gives a form another donor or other values.
 14. Any other change to a survey withdraws all of its corrections.
+15. A question that a form has confirmed stays in its survey, even if the confirmation and the change
+    arrive together.
 
 ## Other rules
 - Statuses, confirmations, searches, similarity and corrections go by a form's current answers. A
@@ -65,7 +61,8 @@
 - The exception is a donor that has lent more than the new limit. It keeps as many loans as that
   allows, to the first ids, compared as text. Its other borrowers are `pending` until they're searched.
 - The chief may change the questions too. Forms keep their answers to one that's dropped, and are
-  blank on one that's added.
+  blank on one that's added. A confirmed question that older data has already lost blocks no change,
+  until it's put back.
 - Surveys and forms are never deleted. An assistant who forgets their password is removed and added
   again.
 - A call-back's answers have to be categories, become confirmed, and may replace confirmed ones. A

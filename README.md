@@ -80,6 +80,13 @@ The report still counts F2's boats as having needed repair, and now as `revised`
 - **If you get no reply,** send the same revision again. If it was stored you get 200, with
   `withdrawn` empty, and `GET /surveys/2027/forms?status=pending` lists the forms that are waiting.
 
+## Changing the questions
+
+The chief stores the survey again, which withdraws all of its corrections. **A question that any form
+has confirmed can't be dropped or respelled,** since the service can't tell a respelled question from
+a new one. That gets 409 with the code `confirmed_question` and a `field` such as `questions.vat`, and
+nothing changes. You can still add questions, drop unconfirmed ones and change categories.
+
 ## Changing the donor limit
 
 The chief stores the survey again, with another `donor_limit` and the same questions and rules, in
@@ -122,7 +129,7 @@ form. If they've left, find their id by `GET /assistants`, and send `DELETE /ass
 | `POST /login` | anyone | Takes `name` and `password`, and returns a `token` |
 | `POST /logout`, `POST /password` | the office | The second takes `old_password` and `new_password` |
 | `GET`, `POST /assistants`, `DELETE /assistants/ID` | the chief | A new one needs a `name` and a `password` |
-| `PUT /surveys/S` | the chief | Stores the questions, rules and limit. A change to the questions or rules withdraws the survey's corrections. A new limit withdraws only the loans that exceed it |
+| `PUT /surveys/S` | the chief | Stores the questions, rules and limit. A change to the questions or rules withdraws the survey's corrections. A new limit withdraws only the loans that exceed it. A confirmed question has to stay |
 | `GET /surveys`, `GET /surveys/S` | the office | Lists the surveys, or shows one |
 | `PUT /surveys/S/forms/F` | the office | Takes `answers`, and optionally `confirmed`, and searches for a correction |
 | `GET /surveys/S/forms/F` | the office | Shows a form. A clean one has its count of `loans` |
@@ -168,6 +175,8 @@ program has written to it. It all goes by the forms' current answers, whenever a
   is lost.
 - A form's current answers are its original answers with its revisions applied in order.
 - A confirmed answer changes only when a call-back on that question is stored.
+- A question that a form has confirmed stays in its survey, and only a question that's in the survey
+  is newly confirmed.
 - Only an account with the chief's role changes a survey. That just one has it is only tested.
 
 **Proved** of the functions that the routes call. That the routes pass them the request, and send
@@ -188,6 +197,8 @@ holds 10,000 forms, and the JSON of a form, confirmation or revision may take 25
 - Changing only the limit stores it, and leaves every correction and status as it was, unless a
   donor has lent more than the new limit. That donor keeps as many loans as it may, and the rest are
   withdrawn. Which ones it keeps is only tested.
+- A survey is refused with `confirmed_question` only if it lacks a present question that one of its
+  forms has confirmed, and that's the question named.
 - Any other change to a survey withdraws all of its corrections, and no other survey's.
 - A form is shown with its stored answers, revisions, confirmations and correction, and as `clean`
   only if it passes.
@@ -202,7 +213,7 @@ request waits for a turn before it saves a search's results, changes a survey or
 its corrections.
 
 **Checked at run time.** The store also checks every change against the first list above, apart from
-a correction's being the smallest, and against the limit of 10,000 forms. It checks that a change to
+a correction's being the smallest and a new confirmation's being of a question, and against the limit of 10,000 forms. It checks that a change to
 a survey adds or alters no correction, and leaves none standing if the questions or rules differ.
 
 **Only tested:**

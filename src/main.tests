@@ -656,14 +656,12 @@ test "when a question is replaced, forms keep the old answer and are blank on th
   })
 }
 
-test "a form can be sent again after its confirmed question or category is replaced"
-    with scenarios {
-  replaced = each("island", "north")
+test "a form can be sent again after its confirmed category is replaced" with scenarios {
   with_office((chief, ann) => {
     answers = answers_of(no_boats)
     body = json.object().put("answers", answers).put("confirmed", ["island"][..]).finish()
     expect ann.put("/surveys/2027/forms/a", body).status() == 201
-    expect chief.put("/surveys/2027", business_json.replace(replaced, "atoll")).status() == 204
+    expect chief.put("/surveys/2027", business_json.replace("north", "atoll")).status() == 204
     expect ann.put("/surveys/2027/forms/a", body).status() == 200
 
     reply = ann.post("/surveys/2027/forms/a/confirmations", `{"confirmed":["island","boats"]}`)
@@ -1183,13 +1181,35 @@ fn old_data_or_main() -> u8 {
   0
 }
 
-test "data from before revisions opens, and can be revised" with scenarios {
+// Runs a scene with the chief and an assistant, on what `old_data` writes.
+fn with_old_data(scene: fn(TestClient, TestClient)) {
   scenarios.run(old_data_or_main, autostart: false, settings: ["BUILD=old"], () => {
     expect scenarios.run_command("").exit_code == 0
     start(["BUILD=new", "CHIEF_NAME=chief", "CHIEF_PASSWORD=chief password"])
     chief = log_in("chief")
     _ = hire(chief, "ann")
-    ann = log_in("ann")
+    scene(chief, log_in("ann"))
+  })
+}
+
+test "a confirmed question that was dropped in older data blocks nothing" with scenarios {
+  with_old_data((chief, ann) => {
+    body = `{"answers":{"boats":"one","island":"north"},"confirmed":["island"]}`
+    expect ann.put("/surveys/t/forms/F", body).status() == 200
+    reply = ann.post("/surveys/t/forms/F/confirmations", `{"confirmed":["island","boats"]}`)
+    expect reply.status() == 200 and reply.json_at("confirmed") == `["island","boats"]`
+
+    for survey in [Text(small_survey), small_survey_with([]), small_survey_with(["island"])] {
+      expect chief.put("/surveys/t", survey).status() == 204
+    }
+
+    // Now that it's back, it stays.
+    expect chief.put("/surveys/t", small_survey).status() == 409
+  })
+}
+
+test "data from before revisions opens, and can be revised" with scenarios {
+  with_old_data((_, ann) => {
     expect statuses(ann) == "F1 clean, F2 borrows boats one from F1, F3 borrows vat no from F1"
     expect get_small(ann, "F2").json_at("answers") == small_answers("fishing none no")
     expect not ann.get("/surveys/s/forms").contains("current_answers")

@@ -25,7 +25,8 @@ State is saved_state.Stored {
 
 const database = saved_state.Database<State>.new()
 
-// F1 is clean, and lends its boats to F2 and its vat to F3.
+// F1 is clean, and lends its boats to F2 and its vat to F3. In the survey "t", F has confirmed a
+// question that has since been dropped.
 pub fn write(survey_json: Str) {
   survey = Frozen.of(json.decode<Survey>(survey_json))
   forms = json.decode<Map<Name, Answers>>(`
@@ -44,6 +45,10 @@ pub fn write(survey_json: Str) {
         changes = forms["F1"].filter((question, _) => question == name)
         state.findings.put(("s", id), :proposed(Correction { donor: "F1", changes }))
       }
+
+      state.surveys.put("t", survey)
+      answers: Answers = Map.of_pairs([("boats", "one"), ("island", "north")])
+      state.forms.put(("t", "F"), Form { answers, confirmed: Set.of([Name("island")]) })
     })
   }
 }

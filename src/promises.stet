@@ -26,6 +26,18 @@ pub spec fn State.asks(self, survey_id: Name, name: Name) -> Bool {
   @surveys.row(survey_id) is some(survey) and survey.questions.has(name)
 }
 
+spec fn State.is_confirmed_question(self, survey_id: Name, name: Name) -> Bool {
+  @asks(survey_id, name) and any key: FormKey {
+    key.0 == survey_id and @forms.row(key) is some(form) and form.confirmed.has(name)
+  }
+}
+
+pub spec fn State.may_store(self, survey_id: Name, survey: Survey) -> Bool {
+  every name: Name {
+    if @is_confirmed_question(survey_id, name) { survey.questions.has(name) }
+  }
+}
+
 // Under the survey and the confirmations as they now stand, every finding is the smallest and every
 // correction is good. No donor is over the limit. All of that goes by the forms' current answers,
 // which are just what their revisions make of the original ones.

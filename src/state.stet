@@ -124,9 +124,28 @@ pub fn State.loans(self, key: FormKey) -> Int {
 
 pub fn State.has_correction(self, key: FormKey) -> Bool { @findings.get(key) is some(:proposed(_)) }
 
+// Returns one of the stored survey's questions that a form has confirmed, and that `survey` lacks.
+pub fn State.lost_confirmation(self, survey_id: Name, survey: Survey) -> Name? {
+  claim match result {
+    some(name) => @is_confirmed_question(survey_id, name) and not survey.questions.has(name)
+    none => @may_store(survey_id, survey)
+  }
+
+  stored = try @surveys.get(survey_id)
+  dropped = stored.questions.keys().filter(name => not survey.questions.has(name))
+  if dropped.is_empty() { return none }
+  for key in @forms.keys_in(:under(survey_id)) {
+    form = @forms.get(key) else panic("it was just listed")
+    if dropped.first_where(name => form.confirmed.has(name)) is some(name) { return name }
+  }
+
+  none
+}
+
 // A new question, category, trust or rule can spoil any finding, or allow a better one, so they're
 // all withdrawn. A new limit leaves them be, as far as it allows.
 pub fn State.put_survey(edit self, survey_id: Name, take survey: Frozen<Survey>) {
+  proved require @may_store(survey_id, survey.value)
   claim @may_follow(old self)
   claim @surveys.row(survey_id) == some(old survey)
   claim identical(@forms, old @forms)
@@ -472,6 +491,12 @@ pub State is saved_state.Stored {
     })
 
     tx.guard_rule("a confirmed field stays confirmed", confirmations_are_kept)
+
+    questions_are_kept = surveys.all_changes(before.surveys, (survey_id, _, new_survey) => {
+      new_survey is some(survey) and before.lost_confirmation(survey_id, survey.value) is none
+    })
+
+    tx.guard_rule("a confirmed question stays in its survey", questions_are_kept)
 
     only_by_call_back = forms.all_changes(before.forms, (_, old_form, new_form) => {
       earlier = old_form else return true

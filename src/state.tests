@@ -155,6 +155,20 @@ test "a confirmed field stays confirmed" {
     == "a confirmed field stays confirmed"
 }
 
+test "a confirmed question stays in its survey" {
+  var before = office(), changed = business()
+  _ = changed.questions.swap_remove("island")
+  survey = Frozen.of(changed)
+  before.forms.put(("other", "a"), confirmed_form("island"))
+  before.forms.put(("s", "a"), confirmed_form(each("boats", "dropped long ago")))
+  expect refusal(before, chief_role, state => state.surveys.put("s", survey)) is none
+
+  before.forms.put(("s", "b"), confirmed_form("island"))
+  rule = "a confirmed question stays in its survey"
+  expect refusal(before, chief_role, state => state.surveys.put("s", survey)) == rule
+  expect refusal(before, chief_role, state => state.surveys.remove("s")) == rule
+}
+
 test "a correction never alters a confirmed field, whichever comes first" {
   rule = "a correction never alters a confirmed field"
   var confirmed = office(), proposed = office()

@@ -34,6 +34,13 @@ fn define(chief: Staff<Text>, request: Request, survey_id: Name, survey: Survey)
   }
 
   turns.in_turn(survey_id, () => database.write(request, chief, (state, _) => {
+    // A respelled question looks like a new one, which a correction could answer differently.
+    if state.lost_confirmation(survey_id, survey) is some(name) {
+      reason =
+        error.conflict("is confirmed on a form, so it has to stay", code: "confirmed_question")
+      fail error.with_field(reason, "questions.{name}")
+    }
+
     is_new = not state.surveys.has(survey_id)
     state.put_survey(survey_id, Frozen.of(survey))
     http.empty(if is_new { 201 } else { 204 })

@@ -211,9 +211,6 @@ fn main() {
     }
   }
 
-  check_limits(api, report)
-  check_revisions(api)
-
   // With every question replaced, each form is blank on all of them.
   var replaced = Survey { questions: Map(), rules: Map(), donor_limit: 1 }
   for name, question in largest_survey().questions { replaced.questions["new {name}"] = question }
@@ -221,6 +218,18 @@ fn main() {
   blanks = api.get_json<Report>("/surveys/big/report").questions
   if blanks.count((_, repairs) => repairs.needed_repair == form_count) != question_count {
     panic("the report has lost blanks")
+  }
+
+  _ = put(api, "/surveys/big", json.encode(largest_survey()))
+  search_backlog(api)
+  check_limits(api, report)
+  check_revisions(api)
+
+  // The call-backs have confirmed every question.
+  refused =
+    api.send("/surveys/big", web.Request { method: "PUT", body: :json(json.encode(replaced)) })
+  if not (refused is :response(reply) and reply.status == 409) {
+    panic("a confirmed question was dropped")
   }
 
   // On Windows, :term is a kill.
