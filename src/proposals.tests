@@ -1,4 +1,6 @@
-import ./samples { answers_of, business, revision_of }
+import ./checking { Answers }
+import ./repair { Correction }
+import ./samples { answers_of, business, chained, numbers, revision_of, yes_where }
 
 fn office() -> State {
   var state = State()
@@ -52,4 +54,37 @@ test "a batch leaves out a form whose answers have been revised, and saves the r
   _ = state.revise(("s", "ab"), revision_of(1, :keying_slip, "- none"))  // This changes nothing.
   save(edit state, batch)
   expect not state.findings.has(("s", "a")) and state.has_correction(("s", "ab"))
+}
+
+// The survey has the form X, and clean forms that say yes throughout. If `has_d`, so has D, who
+// says no throughout.
+fn crowded_finding(links: [Int], x: Answers, crowd: Int, has_d: Bool) -> Finding? {
+  var state = State()
+  state.put_survey("s", Frozen.of(chained(links)))
+  state.add_form(("s", "X"), x)
+  if has_d { state.add_form(("s", "D"), yes_where(_ => false)) }
+  all_yes = yes_where(_ => true)
+  for at in 0..crowd { state.add_form(("s", "C{at}"), all_yes) }
+  save(edit state, search_forms(state, "s", :page(none, 500)))
+  state.findings.get(("s", "X"))
+}
+
+fn no_from_d(names: [Name]) -> Finding {
+  :proposed(Correction { donor: "D", changes: Map.of(names, name => (name, "no")) })
+}
+
+test "one wrong answer keeps its correction among 4,000 clean forms that don't fit" {
+  expect crowded_finding(numbers(1, 89), yes_where(n => n >= 89), 4_000, has_d: true)
+    == no_from_d(["q89"])
+}
+
+test "two wrong answers keep their correction among 9,900 clean forms that don't fit" {
+  links = numbers(1, 44) + numbers(101, 144)
+  expect crowded_finding(links, yes_where(n => n % 100 >= 44), 9_900, has_d: true)
+    == no_from_d(["q44", "q144"])
+}
+
+test "a form that none of 3,000 clean forms fits is waiting for a donor" {
+  expect crowded_finding(numbers(1, 199), yes_where(n => n == 199), 3_000, has_d: false)
+    == Finding.no_donor(["q199"])
 }

@@ -1,8 +1,8 @@
-// A small survey that several files' tests share.
+// Surveys and forms that several files' tests share.
 import json
 import ./checking { Answer, Answers }
 import ./revision { Reason, Revision, RevisionNumber }
-import ./survey { Name, Survey }
+import ./survey { Categories, Conditions, Name, Question, Rule, Survey }
 
 pub const business_json = `
   {
@@ -45,4 +45,34 @@ pub fn revision_of(number: RevisionNumber, reason: Reason, line: Str) -> Revisio
   }
 
   Revision { number, reason, answers, by: "ann", at: Moment.epoch() }
+}
+
+pub fn yes_or_no() -> Question {
+  Question { categories: Set.of([Name("yes"), Name("no")]), trust: 5 }
+}
+
+pub fn answered(name: Name, category: Name) -> Conditions {
+  Map.of_pairs([(name, Categories(Set.of([category])))])
+}
+
+// Has the questions q0 to q199. For each N in `links`, a yes to qN needs a yes to the one before.
+pub fn chained(links: [Int]) -> Survey {
+  Survey {
+    questions: Map.of_pairs(List.filled_by(200, n => (Name("q{n}"), yes_or_no()))),
+    rules: Map.of(links, n => {
+      (Name("r{n}"), Rule { when: answered("q{n}", "yes"), then: answered("q{n - 1}", "yes") })
+    }),
+    donor_limit: 1,
+  }
+}
+
+// Answers for a `chained` survey.
+pub fn yes_where(is_yes: fn(Int) -> Bool) -> Answers {
+  Map.of_pairs(
+    List.filled_by(200, n => (Name("q{n}"), Answer(if is_yes(n) { "yes" } else { "no" })))
+  )
+}
+
+pub fn numbers(first: Int, last: Int) -> List<Int> {
+  List.filled_by(last - first + 1, at => first + at)
 }
