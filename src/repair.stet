@@ -8,7 +8,9 @@ import ./search {
   Budget, OutOfSteps, Repair, cost_of, cost_of_any_change, costs_in, is_among, is_changed,
   is_solution,
 }
-import ./smallest { has_no_repair, is_no_worse, is_repair, is_unbeaten, total_trust, trust_in }
+import ./smallest {
+  has_no_repair, has_one_field_repair, is_no_worse, is_repair, is_unbeaten, total_trust, trust_in,
+}
 import ./survey { DonorLimit, Name, Survey }
 
 // This is a second or two of work.
@@ -124,6 +126,9 @@ pub fn Repairer.repair(
   edit budget: Budget,
 ) -> Finding {
   claim result.is_smallest(@survey, answers, confirmed)
+
+  // Whatever the budget, the rules and the donors, it never gives up on a single change.
+  claim if result is :too_hard { not has_one_field_repair(@survey, answers, confirmed) }
 
   @find(answers, confirmed, edit budget) catch OutOfSteps(_) { :too_hard }
 }

@@ -1,6 +1,6 @@
 import json
 import random
-import ./samples { answers_of, business, business_json }
+import ./samples { answers_of, business, business_json, chained, numbers, yes_where }
 import ./worlds { with_values_of }
 
 fn repairer_with(donors: [Str], survey: Survey = business()) -> Repairer {
@@ -148,6 +148,36 @@ test "more clean forms and more rules never make a form too hard" (seed: u64) {
     confirmed = Set.of(survey.questions.keys().filter(_ => rng.below(5) == 0))
     expect crowded.first_finding(answers, confirmed) == plain.first_finding(answers, confirmed)
   }
+}
+
+// The survey has four chains of 50 questions, of which the first few are linked. The form has one
+// wrong answer at the end of some chains, and each of the crowd says yes all along one of those.
+test "as many clean forms as a survey holds change no finding, if they don't fit" (seed: u64) {
+  set_time_limit(120s)
+  var rng = random.new(seed)
+  ends = List.filled_by(4, chain => 50 * chain + 2 + rng.below(48))
+  wrong = ends.first_items(1 + rng.below(4))
+  linked = chained(ends.flat_map(end => numbers(end - end % 50 + 1, end)))
+  survey = worlds.with_large_idle_rules(edit rng, linked, [0, 40, 800][rng.below(3)])
+  answers = yes_where(n => n / 50 >= wrong.size or n >= wrong[n / 50])
+  crowd = List.filled_by(100, _ => {
+    var first_no = ends.map(end => end + 1 - rng.below(end % 50 + 2))
+    unfit = rng.below(wrong.size)
+    first_no[unfit] = ends[unfit] + 1
+    yes_where(n => if n > ends[n / 50] { rng.below(2) == 0 } else { n < first_no[n / 50] })
+  })
+
+  var repairer = Repairer(survey)
+  for at in 0..9_998 { repairer.add_donor("{at}", crowd[at % crowd.size], 0) }
+  names = wrong.map(end => Name("q{end}"))
+  var expected = Finding.no_donor(names)
+  if rng.below(2) == 0 {
+    repairer.add_donor("D", yes_where(_ => false), 0)
+    expected = :proposed(Correction { donor: "D", changes: Map.of(names, name => (name, "no")) })
+  }
+
+  var budget = Budget { steps_left: steps_per_form }
+  expect repairer.repair(answers, Set(), edit budget) == expected
 }
 
 // Searches a copy, so that no loan is kept.

@@ -43,6 +43,12 @@ pub spec fn has_no_repair(survey: Survey, answers: Answers, confirmed: Set<Name>
   }
 }
 
+pub spec fn has_one_field_repair(survey: Survey, answers: Answers, confirmed: Set<Name>) -> Bool {
+  any name: Name {
+    any corrected: Answers { is_repair(survey, answers, confirmed, [name], corrected) }
+  }
+}
+
 pub spec fn is_no_worse(survey: Survey, names: [Name], others: [Name]) -> Bool {
   names.size < others.size
     or names.size == others.size and total_trust(survey, names) <= total_trust(survey, others)

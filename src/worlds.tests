@@ -98,6 +98,20 @@ pub fn with_idle_rules(edit rng: Rng, survey: Survey) -> Survey {
   padded
 }
 
+// Adds this many such rules, each as large as a rule may be.
+pub fn with_large_idle_rules(edit rng: Rng, survey: Survey, count: Int) -> Survey {
+  var padded = copy survey, names = survey.questions.keys()
+  for at in 0..count {
+    rng.shuffle(edit names)
+    padded.rules["idle{at}"] = Rule {
+      when: Map.of(names[..20], name => (name, survey.questions[name].categories)),
+      then: Map.of(names[20..40], name => (name, survey.questions[name].categories)),
+    }
+  }
+
+  padded
+}
+
 fn random_conditions(edit rng: Rng, questions: Map<Name, Question>, count: Int) -> Conditions {
   var conditions: Conditions = Map()
   for _ in 0..count {
