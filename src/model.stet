@@ -8,6 +8,11 @@ pub data Field { name: Name, trust: Trust, values: Map<Name, Size> }
 
 pub data Term { field: Size, values: BitSet }
 
+// `given` has each field's value, or none for a blank.
+pub fn Term.holds(self, given: [Size?]) -> Bool {
+  given[@field] is some(value) and @values.has(value)
+}
+
 // A combination that isn't allowed: every term's field has one of that term's values.
 pub data Conflict { terms: List<Term> }
 

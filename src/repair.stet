@@ -4,6 +4,7 @@ part repair_proofs
 import bitset { BitSet }
 import ./checking { Answers }
 import ./model { Choice, Model, are_questions_of, stands_for }
+import ./one_change { keeps_all_but }
 import ./search {
   Budget, OutOfSteps, Repair, cost_of, cost_of_any_change, costs_in, is_among, is_changed,
   is_solution,
@@ -130,7 +131,51 @@ pub fn Repairer.repair(
   // Whatever the budget, the rules and the donors, it never gives up on a single change.
   claim if result is :too_hard { not has_one_field_repair(@survey, answers, confirmed) }
 
+  if @find_one_change(answers, confirmed, edit budget) is some(finding) { return finding }
   @find(answers, confirmed, edit budget) catch OutOfSteps(_) { :too_hard }
+}
+
+// Returns none if no single change would do.
+fn Repairer.find_one_change(
+  edit self,
+  answers: Answers,
+  confirmed: Set<Name>,
+  edit budget: Budget,
+) -> Finding? {
+  claim match result {
+    some(finding) => finding is not :too_hard and finding.is_smallest(@survey, answers, confirmed)
+    none => not has_one_field_repair(@survey, answers, confirmed)
+  }
+
+  given = @model.values_of(answers)
+  is_fixed = @model.fields.map(field => confirmed.has(field.name))
+  any_value = options(given, is_fixed, field => @model.fields[field].all_values())
+  fixes = one_change.cheapest(@model, given, any_value, edit budget)
+
+  // A repair of one field or none is among the solutions that were tried.
+  prove every changed: List<Name> {
+    every corrected: Answers {
+      if is_repair(@survey, answers, confirmed, changed, corrected) and changed.size <= 1 {
+        changed.size == 1 and not fixes.is_empty() and every fix in fixes {
+          @model.fields[fix.field].trust <= trust_in(@survey, changed[0])
+        }
+      }
+    }
+  } by {
+    repair_is_solution(@survey, @model, answers, confirmed, given, any_value, changed, corrected)
+    short_repair_keeps_the_rest(@survey, @model, answers, confirmed, given, changed, corrected)
+  }
+
+  first = try fixes.first()
+  for at in @donors_by_similarity(given) {
+    edit donor = @donors[at]
+    fix = fixes.first_where(each => each.values.has(donor.values[each.field])) else continue
+    donor.loans += 1
+    changes = @model.answers([fix.field], donor.values)
+    return :proposed(Correction { donor: donor.id, changes })
+  }
+
+  :no_donor([@model.fields[first.field].name])
 }
 
 fn Repairer.find(

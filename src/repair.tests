@@ -65,7 +65,8 @@ test "where two sets of fields tie, the donor decides" {
 
 test "a search that runs out of steps proposes nothing" {
   var repairer = repairer_with(["fishing one few low north"])
-  expect repairer.outcome(no_boats, steps: 5) == "too hard"
+  expect repairer.outcome("fishing none few none north", steps: 5) == "too hard"
+  expect repairer.outcome(no_boats, steps: 0) == "boats=one from d0"  // One change needs none.
 }
 
 test "one wrong answer is repaired when 9,000 nearer forms have nothing to lend" {

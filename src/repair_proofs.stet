@@ -95,6 +95,31 @@ proof fn repair_is_solution(
   cost_is_within_price(survey, model, given, choice, changed, model.fields.size)
 }
 
+// It's -1 if none of the fields has one of these names.
+spec fn first_field_in(model: Model, names: [Name]) -> Int {
+  model.fields.find_where(field => names.has(field.name)) else -1
+}
+
+proof fn short_repair_keeps_the_rest(
+  survey: Survey,
+  model: Model,
+  answers: Answers,
+  confirmed: Set<Name>,
+  given: [Size?],
+  changed: List<Name>,
+  corrected: Answers,
+) {
+  require are_questions_of(model.fields, survey), given.size == model.fields.size
+  require every at in 0..given.size { given[at] == model.fields[at].value_in(answers) }
+  require is_repair(survey, answers, confirmed, changed, corrected), changed.size <= 1
+  claim keeps_all_but(given, choice_for(model, corrected), first_field_in(model, changed))
+
+  prove every at in 0..given.size { model.fields[at].value_in(corrected) is not none }
+  prove every at in 0..given.size {
+    at == first_field_in(model, changed) or not changed.has(model.fields[at].name)
+  }
+}
+
 spec fn costs_at_least(survey: Survey, answers: Answers, confirmed: Set<Name>, cost: Int) -> Bool {
   every changed: List<Name> {
     every corrected: Answers {
