@@ -9,6 +9,7 @@ import ./search {
   Budget, OutOfSteps, Repair, cost_of, cost_of_any_change, costs_in, is_among, is_changed,
   is_solution,
 }
+import ./sieve { Sieve }
 import ./smallest {
   has_no_repair, has_one_field_repair, is_no_worse, is_repair, is_unbeaten, total_trust, trust_in,
 }
@@ -17,9 +18,9 @@ import ./survey { DonorLimit, Name, Survey }
 // This is a second or two of work.
 pub const steps_per_form = 100_000_000
 
-// Even an easy form may have to try every donor, which takes a pass or two over the rules. Each
-// donor adds that to the budget, so that having many doesn't make a form too hard.
-const passes_per_donor = 2
+// Once a form's fields are known, it gets this much more to find a donor. It doesn't grow with the
+// donors or the rules, so that a request ends in time.
+const steps_for_donors = 5 * steps_per_form
 
 // Returns true if the search shows that no form at all could pass these rules.
 pub fn is_contradictory(survey: Survey) -> Bool {
@@ -190,7 +191,8 @@ fn Repairer.find(
   is_fixed = @model.fields.map(field => confirmed.has(field.name))
   any_value = options(given, is_fixed, field => @model.fields[field].all_values())
   spec all_options = any_value
-  found = search.cheapest(@model, given, any_value, edit budget)
+  costs = costs_in(@model)
+  found = search.cheapest(@model.conflicts, costs, given, any_value, edit budget)
 
   // Every repair is among the solutions that were searched, so none costs less.
   prove every changed: List<Name> {
@@ -207,13 +209,20 @@ fn Repairer.find(
 
   // Several sets of fields may tie, and a donor may suit just one of them. So each donor gets a
   // search of its own, which has only that donor's values to choose from.
-  steps_per_donor = passes_per_donor * search.steps_per_pass(@model)
-  for at in @donors_by_similarity(given) {
-    budget.steps_left += steps_per_donor
+  budget.steps_left += steps_for_donors
+  var sieve = Sieve()
+  for rank, at in @donors_by_similarity(given) {
     edit donor = @donors[at]
     borrowed = options(given, is_fixed, field => BitSet.of([donor.values[field]]))
-    repair =
-      search.cheapest(@model, given, borrowed, edit budget, max_cost: cheapest.cost) else continue
+
+    // The nearest usually fits, and the sieve would only slow that down.
+    if rank > 0
+        and sieve.rules_out(@model, given, donor.values, borrowed, cheapest.cost, edit budget) {
+      continue
+    }
+
+    repair = search.cheapest(@model.conflicts, costs, given, borrowed, edit budget, cheapest.cost)
+      else continue
 
     donor.loans += 1
     changes = @model.answers(repair.fields, donor.values)

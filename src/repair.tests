@@ -131,7 +131,6 @@ fn compare_findings(edit rng: random.Rng, survey: Survey, searched: Survey) {
   }
 }
 
-// The budget is enough to read the rules some 50 times, and there may be 1,000 donors to try.
 test "more clean forms and more rules never make a form too hard" (seed: u64) {
   var rng = random.new(seed)
   survey = Survey { ..worlds.survey_without_ties(edit rng), donor_limit: 100 }

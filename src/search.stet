@@ -18,11 +18,6 @@ pub fn Budget.spend(edit self, steps: Size) {
   @steps_spent += steps
 }
 
-// Returns the most that it costs to look at each field and conflict once.
-pub fn steps_per_pass(model: Model) -> Int {
-  model.fields.size + model.conflicts.sum(conflict => Int(conflict.terms.size))
-}
-
 // This is more than the trust of all of a survey's questions together. So fewer fields always cost
 // less, and trust only decides among sets of the same size. `cheaper_is_no_worse` proves that.
 pub const cost_of_any_change = 1_000_000
@@ -61,37 +56,37 @@ pub fn costs_in(model: Model) -> List<Int> {
 // Returns the cheapest fields to change so that each has one of its options and there's no
 // conflict, or none if that can't be done for `max_cost`.
 pub fn cheapest(
-  model: Model,
+  conflicts: [Conflict],
+  costs: [Int],
   given: [Size?],
   take options: List<BitSet>,
   edit budget: Budget,
   max_cost: Int = Int.max_value(),
 ) -> Repair? {
-  proved require are_well_formed(model.conflicts, model.fields.size)
-  proved require given.size == model.fields.size and options.size == given.size
+  proved require are_well_formed(conflicts, costs.size) and every cost in costs { cost > 0 }
+  proved require given.size == costs.size and options.size == given.size
   claim if succeeds and result is some(repair) {
-    repair.cost <= max_cost and repair.is_priced_by(costs_in(model))
+    repair.cost <= max_cost and repair.is_priced_by(costs)
   }
 
   claim if succeeds {
     every choice: Choice {
-      if is_solution(model.conflicts, old options, choice)
-          and cost_of(costs_in(model), given, choice) <= max_cost {
-        result is some(repair) and repair.cost <= cost_of(costs_in(model), given, choice)
+      if is_solution(conflicts, old options, choice) and cost_of(costs, given, choice) <= max_cost {
+        result is some(repair) and repair.cost <= cost_of(costs, given, choice)
       }
     }
   }
 
   if options.any(values => values.is_empty()) { return none }
-  var search = Search { conflicts: model.conflicts[..], given, costs: costs_in(model), max_cost }
-  search.explore(options, List.filled_by(model.conflicts.size, at => Size(at)), edit budget)
+  var search = Search { conflicts, given, costs, max_cost }
+  search.explore(options, List.filled_by(conflicts.size, at => Size(at)), edit budget)
   search.best
 }
 
 type Search {
   conflicts: [Conflict],
   given: [Size?],
-  costs: List<Int>,
+  costs: [Int],
   max_cost: Int,  // of a repair that would be worth finding
   best: Repair? = none,
 }

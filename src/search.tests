@@ -10,7 +10,8 @@ fn fields_to_change(survey: Survey, answers: Answers, steps: Int = 1_000_000) ->
   coded = model.of(survey)
   var budget = Budget { steps_left: steps }
   options = coded.fields.map(field => field.all_values())
-  repair = try cheapest(coded, coded.values_of(answers), options, edit budget)
+  repair =
+    try cheapest(coded.conflicts, costs_in(coded), coded.values_of(answers), options, edit budget)
   repair.fields.map(field => coded.fields[field].name)
 }
 
