@@ -11,7 +11,7 @@ import ./old_data
 import ./plain_accounts { PlainAccounts }
 import ./plain_office { PlainForm, PlainOffice, PlainReport, PlainRevision }
 import ./revision { Revision }
-import ./samples { answers_of, business, business_json }
+import ./samples { add_code, answers_of, business, business_json }
 import ./survey { Name, Survey }
 import ./worlds
 
@@ -1172,6 +1172,33 @@ test "of a confirmation and the dropping of its question, just one is stored" wi
     expect ann.get("/surveys/s").contains(`"vat"`) == is_confirmed
     expect replies.map(reply => reply.status())
       == if is_confirmed { [409, [200, 201][means % 2]] } else { [204, 400] }
+  })
+}
+
+test "a form with two blank codes of 500 categories is corrected" with scenarios {
+  var survey = Survey { ..business(), rules: Map(), donor_limit: 5 }
+  add_code(edit survey, "a", categories: 500, follow_ups: 10)
+  add_code(edit survey, "b", categories: 500, follow_ups: 10)
+  survey.questions.retain((name, _) => not business().questions.has(name))
+  all_no: Answers =
+    Map.of(survey.questions.keys().filter(name => name.size > 1), name => (name, "no"))
+  with_office((chief, ann) => {
+    expect chief.put("/surveys/s", json.encode(survey)).status() == 201
+    x = ann.put("/surveys/s/forms/X", json.object().put("answers", all_no).finish())
+    expect x.text_at("status") == "no_donor"
+    names = json.decode<List<Text>>(x.json_at("fields_to_change"))
+    expect names.map(name => name.trim_chars(ascii_set("0123456789"))) == ["a", "a", "b", "b"]
+    expect names.has("a") and names.has("b")
+
+    var d = copy all_no
+    for name, answer in json.decode<Answers>(`{"a":"c437","a7":"yes","b":"c12","b2":"yes"}`) {
+      d[name] = answer
+    }
+
+    _ = ann.put("/surveys/s/forms/D", json.object().put("answers", d).finish())
+    expect chief.delete("/surveys/s/corrections").status() == 204
+    search_small(ann)
+    expect statuses(ann) == "D clean, X borrows a c437 and a7 yes and b c12 and b2 yes from D"
   })
 }
 

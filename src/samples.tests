@@ -76,3 +76,17 @@ pub fn yes_where(is_yes: fn(Int) -> Bool) -> Answers {
 pub fn numbers(first: Int, last: Int) -> List<Int> {
   List.filled_by(last - first + 1, at => first + at)
 }
+
+// Adds a question with the categories c0, c1 and so on. Each needs a yes to one of the follow-ups,
+// which are named after the question. A category's number picks it, counting round.
+pub fn add_code(edit survey: Survey, code: Name, categories: Int, follow_ups: Int) {
+  names = Set.of(List.filled_by(categories, n => Name("c{n}")))
+  survey.questions[code] = Question { categories: names, trust: 5 }
+  for n in 0..follow_ups { survey.questions["{code}{n}"] = yes_or_no() }
+  for n in 0..categories {
+    survey.rules["{code}{n}"] = Rule {
+      when: answered(code, "c{n}"),
+      then: answered("{code}{n % follow_ups}", "yes"),
+    }
+  }
+}
