@@ -2,7 +2,7 @@ import json
 import random
 import ./checking { Answers }
 import ./repair { steps_per_form }
-import ./samples { answers_of, business, business_json }
+import ./samples { add_code, answers_of, business, business_json, yes_or_no }
 import ./survey { Categories, Name, Question, Rule, Survey }
 import ./worlds
 
@@ -98,4 +98,34 @@ test "one field that breaks many rules is found quickly, among many that are les
   })
 
   expect fields_to_change(survey, answers, steps: 1_000) == ["q40"]
+}
+
+// Every category has a rule of its own, and they use up the survey's rules. If the rules only apply
+// to traders, it's cheaper to change that than to change the follow-ups.
+test "blank codes are filled, however many categories share their follow-ups" (seed: u64) {
+  var rng = random.new(seed), survey = Survey { ..business(), rules: Map() }
+  var answers = answers_of("fishing one few low north"), best = List<Name>()
+  codes = [Name("a"), Name("b"), Name("c")].first_items(2 + rng.below(2))
+  for code in codes {
+    count = 1 + rng.below(if codes.size == 2 { 60 } else { 15 })
+    add_code(edit survey, code, 1_000 / codes.size - rng.below(100), count)
+    follow_ups = List.filled_by(count, n => Name("{code}{n}"))
+    for name in follow_ups {
+      survey.questions[name].trust = 1 + rng.below(9)
+      answers[name] = "no"
+    }
+
+    best.push(code)
+    best.push(follow_ups.min_by(name => survey.questions[name].trust) else panic("it has some"))
+  }
+
+  if rng.below(3) == 0 {
+    survey.questions["trades"] = yes_or_no()
+    answers["trades"] = "yes"
+    for _, edit rule in survey.rules { rule.when["trades"] = Set.of([Name("yes")]) }
+    best = codes + [Name("trades")]
+  }
+
+  names = fields_to_change(survey, answers, steps: steps_per_form) else panic("it can be repaired")
+  expect worlds.weight(survey, names) == worlds.weight(survey, best)
 }
