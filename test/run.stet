@@ -1,40 +1,18 @@
 // Runs the built server at its largest sizes, with real sockets and files: 200 questions, 1,000
 // rules and 10,000 forms, and a form with 50 revisions of every answer.
-//
-// It's run in an empty folder, with the program's path in PROGRAM, a free port in PORT, and its
-// address in URL.
 import exec
-import json { Json }
-import settings
+import json
 import tasks
 import unix
 import web
+import ./harness {
+  Form, Question, Repairs, Report, Revision, Rule, Submission, Survey, put, search_backlog,
+}
 
 const question_count = 200
 const form_count = 10_000
 const faulty_count = 600
 const assistant_count = 3
-
-data Login is Json { name: Text, password: Text }
-data Session is Json { token: Text }
-data Question { categories: List<Text>, trust: Int }
-data Rule { when: Map<Text, List<Text>>, then: Map<Text, List<Text>> }
-data Survey is Json { questions: Map<Text, Question>, rules: Map<Text, Rule>, donor_limit: Int }
-data Submission is Json { answers: Map<Text, Text> }
-data Revision is Json { reason: Text, answers: Map<Text, Text> }
-data Correction { donor: Text }
-
-data Form is Json {
-  status: Text,
-  fields_to_change: List<Text> = [],
-  correction: Correction? = none,
-  revisions: List<Revision> = [],
-  withdrawn: List<Text> = [],
-}
-
-data Progress is Json { proposed: Int, next: Text? }
-data Repairs { needed_repair: Int, proposed: Int, revised: Int }
-data Report is Json { statuses: Map<Text, Int>, questions: Map<Text, Repairs> }
 
 // The questions are in a ring. After the category c, the next answer mustn't be c + 1, of 5.
 fn largest_survey() -> Survey {
@@ -67,20 +45,8 @@ fn form(number: Int) -> Text {
   json.encode(Submission { answers })
 }
 
-fn put(api: web.Client, path: Url, body: Str) -> web.Response {
-  api.request(path, web.Request { method: "PUT", body: :json(body) })
-}
-
 fn submit(api: web.Client, number: Int) -> Form {
   json.decode<Form>(put(api, "/surveys/big/forms/{number}", form(number)).body)
-}
-
-fn search_backlog(api: web.Client) {
-  var after = ""
-  loop {
-    progress = api.post_json<Progress>("/surveys/big/corrections?after={after}", `{}`)
-    after = progress.next else break
-  }
 }
 
 // Gives every question the same answer, which makes the form clean.
@@ -105,7 +71,7 @@ fn check_revisions(api: web.Client) {
 
   _ = api.request("/surveys/big/corrections", web.Request { method: "DELETE" })
   _ = tasks.all(
-    () => search_backlog(api),
+    () => search_backlog(api, "big"),
     () => {
       for number in first_faulty..form_count { _ = call_back(api, "{number}", 1, number) }
     },
@@ -140,32 +106,12 @@ fn check_limits(api: web.Client, report: Report) {
     }
   }
 
-  search_backlog(api)
-}
-
-// Starts the server, and waits until it says that it's ready.
-fn start() -> exec.Child {
-  program = settings.program("PROGRAM") else panic("PROGRAM isn't set")
-  options = exec.Start {
-    output: :pipe,
-    env: [
-      exec.Variable { name: "CHIEF_NAME", value: "chief" },
-      exec.Variable { name: "CHIEF_PASSWORD", value: "a long password" },
-    ],
-    overrides: exec.any_environment(),
-  }
-
-  :started(server) = exec.start(program, options) else panic("the server didn't start")
-  if Exec.stream(server, :output)?.next() is none { panic("the server didn't start") }
-  server
+  search_backlog(api, "big")
 }
 
 fn main() {
-  url = settings.url("URL") else panic("URL isn't set")
-  var api = web.Client { site: web.site(url), timeout: 5m }, server = start()
-  login = Login { name: "chief", password: "a long password" }
-  token = api.post_json<Session>("/login", json.encode(login)).token
-  api.auth = web.bearer_from_secret(copy token, url)
+  var server = harness.start()
+  api = harness.log_in()
 
   // The rules come after most of the forms, so that there's a backlog to search.
   _ = put(api, "/surveys/big", json.encode(Survey { ..largest_survey(), rules: Map() }))
@@ -187,7 +133,7 @@ fn main() {
   // that want the same donors.
   (searched_at, sent_at) = tasks.all(
     () => {
-      search_backlog(api)
+      search_backlog(api, "big")
       Clock.monotonic()
     },
     () => {
@@ -200,7 +146,7 @@ fn main() {
 
   // It's all really on the disk.
   _ = exec.stop(server, :kill, 0s)
-  server = start()
+  server = harness.start()
   report = api.get_json<Report>("/surveys/big/report")
   if report.statuses["clean"] != form_count - faulty_count { panic("a clean form is lost") }
   for q in 0..question_count {
@@ -221,7 +167,7 @@ fn main() {
   }
 
   _ = put(api, "/surveys/big", json.encode(largest_survey()))
-  search_backlog(api)
+  search_backlog(api, "big")
   check_limits(api, report)
   check_revisions(api)
 
