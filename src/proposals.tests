@@ -47,6 +47,23 @@ test "a batch is saved after its donor is revised, only if that can still lend w
   expect state.has_correction(("s", "a")) == is_saved
 }
 
+// If it began again each time, steady work in the office could keep a long batch from ever ending.
+test "a batch keeps what it found before the first form that has been overtaken" {
+  var state = office()
+  state.put_survey("s", Frozen.of(Survey { ..business(), donor_limit: 1 }))
+  state.add_form(("s", "far"), answers_of("fishing several many high south"))
+  batch = search_forms(state, "s", :page(none, 500))
+  match each(0..3) {
+    0 => state.confirm(("s", "ab"), Set.of([Name("boats")]))
+    1 => _ = state.revise(("s", "far"), revision_of(1, :keying_slip, "- one"))
+    else => _ = state.revise(("s", "far"), revision_of(1, :keying_slip, "- - none"))
+  }
+
+  save(edit state, batch)
+  expect state.has_correction(("s", "a"))
+  expect not state.findings.has(("s", "ab")) and not state.findings.has(("s", "b"))
+}
+
 test "a batch leaves out a form whose answers have been revised, and saves the rest" {
   var state = office()
   batch = search_forms(state, "s", :page(none, 500))
