@@ -38,7 +38,7 @@ fn add_routes(edit router: http.Router<Text>) {
   survey_routes.add_routes(edit router)
 
   // These may check every form of a survey, which takes seconds at the largest sizes.
-  router.with(http.Options { time_limit: 2m }, group => {
+  router.with(turns.long_request, group => {
     form_routes.add_routes(edit group)
     revision_routes.add_routes(edit group)
     correction_routes.add_routes(edit group)

@@ -946,6 +946,27 @@ test "a revision that races with a search leaves no correction on a replaced ans
   })
 }
 
+test "a batch that a confirmation overtakes may end early, and its `next` loses no form"
+    with scenarios {
+  set_time_limit(120s)
+  with_office((chief, ann) => {
+    for id in ["a", "b", "c"] { _ = submit(ann, id, no_boats) }
+    for id in ["d", "e"] { _ = submit(ann, id, one_boat) }
+    replies = simulate(only: [], () => tasks.map_index(2, i => {
+      if i == 0 { chief.post("/surveys/2027/corrections", "") } else { confirm(ann, "b", "boats") }
+    }))
+
+    expect replies.map(reply => reply.status()) == [200, 200]
+    if replies[0].json_at("next") != "null" {
+      expect replies[0].body == `{"searched":1,"proposed":1,"next":"a"}`
+      expect chief.post("/surveys/2027/corrections?after=a", "").json_at("next") == "null"
+    }
+
+    expect listed_forms(ann, "/surveys/2027/forms").map(form => form.status)
+      == ["proposed", "no_donor", "proposed", "clean", "clean"]
+  })
+}
+
 test "whatever fails, a revision is stored once, together with its withdrawals" with scenarios {
   set_time_limit(120s)
   with_four_forms((_, ann) => {

@@ -1,8 +1,8 @@
 // Searching for stored forms' corrections, and saving what's found.
 //
 // A search can be long, so it runs on a snapshot, in its survey's turn, while other requests go on.
-// If one of its forms gains a confirmation meanwhile, or a revision spoils one of its loans, it's
-// done again.
+// If one of its forms gains a confirmation meanwhile, or a revision spoils that form's loan, the
+// batch ends before that form. If it's the first, the search is done again.
 import error
 import server/http { Request, SignedIn }
 import ./repair { Finding, Repairer, steps_per_form }
@@ -33,9 +33,6 @@ spec fn Searched.is_smallest(self, survey: Survey) -> Bool {
   @finding.is_smallest(survey, @form.current(), @form.confirmed)
 }
 
-// What a search rested on has changed since.
-data Stale {}
-
 // Returns what was found and saved.
 pub fn propose(
   request: Request,
@@ -47,8 +44,11 @@ pub fn propose(
     loop {
       batch = database.read(request, state => search_forms(state, survey_id, selection))
       if batch.forms.is_empty() { return batch }
-      database.change(caller, (state, _) => save(edit state, batch)) catch Stale(_) { continue }
-      return batch
+      count = database.change(caller, (state, _) => save(edit state, batch))
+      if count == batch.forms.size { return batch }
+      if count > 0 {
+        return Batch { ..batch, forms: copy batch.forms[..count], has_more: true }
+      }
     }
   })
 }
@@ -126,20 +126,23 @@ fn repairer_for(state: State, survey_id: Name, survey: Survey) -> Repairer {
   repairer
 }
 
-fn save(edit state: State, batch: Batch) {
+// Stops at the first form for which something that the search rested on has changed since. Returns
+// how many came before it.
+fn save(edit state: State, batch: Batch) -> Size {
   claim state.may_follow(old state)
 
-  if state.surveys.get(batch.survey_id) != batch.survey { fail Stale {} }
-  for Searched { form_id, form, finding } in batch.forms {
+  if state.surveys.get(batch.survey_id) != batch.survey { return 0 }
+  for at, searched in batch.forms {
+    Searched { form_id, form, finding } = searched
     key = (batch.survey_id, form_id)
     stored = state.forms.get(key) else panic("no form is removed")
 
     // The revision would have withdrawn this finding, and its own request searches the form. To
-    // start again would let a run of call-backs hold up the batch, since a clean form waits for no
+    // stop here would let a run of call-backs hold up the batch, since a clean form waits for no
     // turn.
     if stored.current() != form.current() { continue }
-    if stored.confirmed != form.confirmed or state.has_correction(key) { fail Stale {} }
-    if is_spoiled(state, batch, finding) { fail Stale {} }
+    if stored.confirmed != form.confirmed or state.has_correction(key) { return at }
+    if is_spoiled(state, batch, finding) { return at }
     proof if state.surveys.row(key.0) is some(survey) {
       repair.stays_smallest(
         finding,
@@ -152,8 +155,10 @@ fn save(edit state: State, batch: Batch) {
       )
     }
 
-    if not state.record(key, finding) { fail Stale {} }
+    if not state.record(key, finding) { return at }
   }
+
+  batch.forms.size
 }
 
 // Whether the finding's donor has been revised, and can no longer lend what it borrows.

@@ -31,11 +31,12 @@ test "a batch isn't saved once its survey, its form or its donor's loans have ch
   match each(0..4) {
     0 => state.put_survey("s", Frozen.of(Survey { ..business(), donor_limit: 3 }))
     1 => state.confirm(("s", "a"), Set.of([Name("boats")]))
-    2 => save(edit state, search_forms(state, "s", :page("a", 500)))
-    else => save(edit state, batch)
+    2 => _ = save(edit state, search_forms(state, "s", :page("a", 500)))
+    else => _ = save(edit state, batch)
   }
 
-  expect save(edit state, batch) fails Stale {}
+  before = state.findings.get(("s", "a"))
+  expect save(edit state, batch) == 0 and state.findings.get(("s", "a")) == before
 }
 
 test "a batch is saved after its donor is revised, only if that can still lend what's borrowed" {
@@ -43,7 +44,7 @@ test "a batch is saved after its donor is revised, only if that can still lend w
   var state = office()
   batch = search_forms(state, "s", :one("a"))
   _ = state.revise(("s", "donor"), revision_of(1, :keying_slip, line))
-  if is_saved { save(edit state, batch) } else { expect save(edit state, batch) fails Stale {} }
+  expect save(edit state, batch) == if is_saved { 1 } else { 0 }
   expect state.has_correction(("s", "a")) == is_saved
 }
 
@@ -59,8 +60,7 @@ test "a batch keeps what it found before the first form that has been overtaken"
     else => _ = state.revise(("s", "far"), revision_of(1, :keying_slip, "- - none"))
   }
 
-  save(edit state, batch)
-  expect state.has_correction(("s", "a"))
+  expect save(edit state, batch) == 1 and state.has_correction(("s", "a"))
   expect not state.findings.has(("s", "ab")) and not state.findings.has(("s", "b"))
 }
 
@@ -69,7 +69,7 @@ test "a batch leaves out a form whose answers have been revised, and saves the r
   batch = search_forms(state, "s", :page(none, 500))
   _ = state.revise(("s", "a"), revision_of(1, :keying_slip, each("- one", "- - many")))
   _ = state.revise(("s", "ab"), revision_of(1, :keying_slip, "- none"))  // This changes nothing.
-  save(edit state, batch)
+  expect save(edit state, batch) == 3
   expect not state.findings.has(("s", "a")) and state.has_correction(("s", "ab"))
 }
 
@@ -82,7 +82,7 @@ fn crowded_finding(links: [Int], x: Answers, crowd: Int, has_d: Bool) -> Finding
   if has_d { state.add_form(("s", "D"), yes_where(_ => false)) }
   all_yes = yes_where(_ => true)
   for at in 0..crowd { state.add_form(("s", "C{at}"), all_yes) }
-  save(edit state, search_forms(state, "s", :page(none, 500)))
+  _ = save(edit state, search_forms(state, "s", :page(none, 500)))
   state.findings.get(("s", "X"))
 }
 

@@ -121,7 +121,7 @@ fn Search.explore(
     .filled_by(options.size, field => Size(field))
     .filter(field => @given[field] != values[field])
   cost = changed.sum(field => @costs[field])
-  clashes = @clashes(options, values, live)
+  var clashes = @clashes(options, values, live)
   further = @least_further_cost(clashes, proof_only(values))
 
   // No solution here costs less than the changes so far, and those that the clashes will need.
@@ -155,7 +155,11 @@ fn Search.explore(
     for exit in each.exits { clash_counts[exit.field] += 1 }
   }
 
-  var exits = clash.exits.sorted_by(each => each.cost / clash_counts[each.field])
+  // They can take megabytes, which a deep search mustn't hold at every level.
+  clashes = []
+
+  var exits = copy clash.exits
+  exits.sort_by(each => each.cost / clash_counts[each.field])
 
   // Every solution takes one of the exits, so the branches below cover them all.
   prove @is_clash(options, values, clash)

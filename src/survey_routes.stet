@@ -11,7 +11,7 @@ import ./turns
 pub fn add_routes(edit router: http.Router<Text>) {
   router.read("GET /surveys", list)
   router.read("GET /surveys/:survey_id", show)
-  router.with(http.Options { max_body: 1 << 20, time_limit: 2m }, group => {
+  router.with(http.Options { ..turns.long_request, max_body: 1 << 20 }, group => {
     // allow(mass-assignment): the chief sets every field of a survey.
     group.write("PUT /surveys/:survey_id", define)
   })
