@@ -129,3 +129,25 @@ test "blank codes are filled, however many categories share their follow-ups" (s
   names = fields_to_change(survey, answers, steps: steps_per_form) else panic("it can be repaired")
   expect worlds.weight(survey, names) == worlds.weight(survey, best)
 }
+
+test "a blank code is filled when each category has several follow-ups" (seed: u64) {
+  var rng = random.new(seed), survey = Survey { ..business(), rules: Map() }
+  var answers = answers_of("fishing one few low north")
+  add_code(edit survey, "a", categories: 200 + rng.below(801), follow_ups: 150)
+  follow_ups = List.filled_by(150, n => Name("a{n}"))
+  for name in follow_ups {
+    survey.questions[name].trust = 1 + rng.below(9)
+    answers[name] = "no"
+  }
+
+  extra = 2 + rng.below(4)
+  for _, edit rule in survey.rules {
+    for _ in 0..extra {
+      rule.then[worlds.pick(edit rng, follow_ups)] = Set.of([Name("yes")])
+    }
+  }
+
+  best = survey.rules.map((_, rule) => worlds.weight(survey, rule.then.keys() + [Name("a")])).min()
+  names = fields_to_change(survey, answers, steps: steps_per_form) else panic("it can be repaired")
+  expect best == worlds.weight(survey, names)
+}
