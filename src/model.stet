@@ -1,5 +1,7 @@
 // A survey in numbers, for the search. A field is a question's position in the survey, and a value
 // is a category's position in its question.
+part merging
+
 import bitset { BitSet }
 import ./checking { Answers }
 import ./survey { Categories, Name, Rule, Survey, Trust }
@@ -93,7 +95,8 @@ pub fn of(survey: Survey) -> Model {
     model.add_rule(rule, field_numbers, proof_only(survey))
   }
 
-  model
+  Model { fields: all_fields, conflicts } = take model
+  Model { conflicts: merged(all_fields, conflicts), fields: all_fields }
 }
 
 spec fn are_positions(found: Map<Name, Size>, names: [Name]) -> Bool {

@@ -92,7 +92,7 @@ type Search {
 }
 
 // Searches all the ways to choose from `options`. `live` is the conflicts that could still arise.
-// allow(may-not-terminate): each level narrows a field, and spends some of the budget.
+// allow(may-not-terminate): each level settles a conflict, and spends some of the budget.
 fn Search.explore(
   edit self,
   take options: List<BitSet>,
@@ -171,22 +171,6 @@ fn Search.explore(
     }
   }
 
-  // A blank may have hundreds of values that all clash with the same few fields. So the choice is
-  // whether to pay for one of those. If none is paid for, all such values are ruled out together.
-  if clash.may_be_free and exits.any(exit => exit.cost > 0) {
-    exits.retain(exit => exit.cost > 0)
-    unpaid = without_exits(options, @conflicts[clash.conflict].terms, exits)
-    @explore(unpaid, copy live, edit budget)
-  }
-
-  prove every exit in exits { exit.term < terms.size }
-  prove every choice: Choice {
-    if is_solution(@conflicts, old options, choice)
-        and cost_of(@costs, @given, choice) <= @max_cost {
-      any exit in exits { not terms[exit.term].is_met_by(choice) }
-    }
-  }
-
   for at, exit in exits {
     invariant @improves_on(old @best, old @max_cost)
 
@@ -206,25 +190,6 @@ fn Search.explore(
     // That covered every way for this field to leave, so in the other branches it stays.
     options[term.field].retain_all(term.values)
   }
-}
-
-// Returns the options that take none of these exits.
-fn without_exits(options: [BitSet], terms: [Term], exits: [Exit]) -> List<BitSet> {
-  proved require every exit in exits { exit.term < terms.size }
-  claim result.size == options.size
-  claim every choice: Choice {
-    if is_among(options, choice) and every exit in exits { terms[exit.term].is_met_by(choice) } {
-      is_among(result, choice)
-    }
-  }
-
-  var narrowed = copy options
-  for exit in exits {
-    term = terms[exit.term]
-    narrowed[term.field].retain_all(term.values)
-  }
-
-  narrowed
 }
 
 // Where only one field is left that could avoid a conflict, makes it do so. Returns false if some
