@@ -45,14 +45,17 @@ pub fn start() -> exec.Child {
   server
 }
 
+pub fn address() -> Url { settings.url("URL") else panic("URL isn't set") }
+
+pub fn new_token() -> Text {
+  login = Login { name: "chief", password: "a long password" }
+  web.Client { site: web.site(address()) }.post_json<Session>("/login", json.encode(login)).token
+}
+
 // Returns a client for the chief. It waits as long as a request may take.
 pub fn log_in() -> web.Client {
-  url = settings.url("URL") else panic("URL isn't set")
-  var api = web.Client { site: web.site(url), timeout: 2m }
-  login = Login { name: "chief", password: "a long password" }
-  token = api.post_json<Session>("/login", json.encode(login)).token
-  api.auth = web.bearer_from_secret(copy token, url)
-  api
+  url = address()
+  web.Client { site: web.site(url), timeout: 2m, auth: web.bearer_from_secret(new_token(), url) }
 }
 
 pub fn put(api: web.Client, path: Url, body: Str) -> web.Response {
