@@ -2,7 +2,7 @@
 import exec
 import json
 import web
-import ./harness { Survey, large_rules, put }
+import ./harness { Survey, large_rules, put, yes_or_no }
 
 const readme: Str = embed "../README.md"
 
@@ -24,10 +24,31 @@ fn check_command(api: web.Client, token: Str, survey: Survey) {
   }
 }
 
+// These names mean something to the shell, to sed or to the command's pattern.
+fn with_odd_names() -> Survey {
+  names: List<Text> = ["donor_limit", `"donor_limit":7}`, `$(exit) 'a' \1 & @- %s`, "é\n*"]
+  Survey { questions: Map.of(names, name => (name, yes_or_no())), rules: Map(), donor_limit: 100 }
+}
+
+// It's shown in one byte less than 1 MiB.
+fn longest() -> Survey {
+  var survey = large_rules(), room = (1 << 20) - 1 - json.encode(survey).size
+  for _, edit question in survey.questions {
+    while room > 0 and question.categories.size < 1_000 {
+      // A category also takes two quotes and a comma.
+      size = if room > 203 { 100 } else { room - 3 }
+      question.categories.push("{question.categories.size}".pad_end(size, '.'))
+      room -= size + 3
+    }
+  }
+
+  survey
+}
+
 fn main() {
   server = harness.start()
   api = harness.log_in()
   token = harness.new_token()
-  check_command(api, token, large_rules())
+  for survey in [with_odd_names(), large_rules(), longest()] { check_command(api, token, survey) }
   _ = exec.stop(server, :term, 10s)
 }
