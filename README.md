@@ -92,7 +92,7 @@ nothing changes. You can still add questions, drop unconfirmed ones and change c
 The chief stores the survey again, with another `donor_limit` and the same questions and rules, in
 any order. This makes it 3:
 
-    api PUT /surveys/2027 "$(api GET /surveys/2027 | sed 's/"donor_limit":[0-9]*/"donor_limit":3/')"
+    api GET /surveys/2027 | sed 's/"donor_limit":[0-9]*}$/"donor_limit":3}/' | api PUT /surveys/2027 @-
 
 The corrections stay, with the same donors and values. Nothing is searched, so after raising the
 limit, send `POST /surveys/2027/corrections` to find donors for the forms that are waiting.
@@ -102,6 +102,9 @@ limit, send `POST /surveys/2027/corrections` to find donors for the forms that a
   `pending`, and the next search may give them other donors. Raising the limit again doesn't bring
   those corrections back, so first look at the `loans` in `GET /surveys/2027/forms?status=clean`.
 - **If a question, category, trust or rule differs too,** every correction is withdrawn.
+- **If you get 413,** the survey is shown in over 1 MiB. It can be shown longer than it was sent, as
+  a rule that had no `when` is shown with an empty one. It then has to be sent in its shorter form, so
+  change the limit in the file that you stored it from, and send `api PUT /surveys/2027 @survey.json`.
 - **To start afresh** under the new limit, send `DELETE /surveys/2027/corrections`, and then search.
 
 ## Handing over to a new chief
