@@ -20,6 +20,8 @@
 14. Any other change to a survey withdraws all of its corrections.
 15. A question that a form has confirmed stays in its survey, even if the confirmation and the change
     arrive together.
+16. A form that one change would put right is never `too_hard`, however many clean forms there are.
+17. One form's long search never keeps the other forms from being corrected.
 
 ## Other rules
 - Statuses, confirmations, searches, similarity and corrections go by a form's current answers. A
@@ -54,6 +56,8 @@
 - A survey's searches take turns, and so do a change to the survey and a withdrawal. A request that
   isn't done in two minutes fails, but its form, confirmation or revision is kept. Reads and clean
   forms don't wait for a turn, and a revision is stored without one.
+- Within README.md's limits, a search that waits for no other answers within those two minutes. A
+  form that it gives up on is `too_hard`, and the others' results are saved.
 - A survey is refused if a rule names an unknown question or category, or if the search shows that
   no form could pass. Storing the same survey again, even in another order, changes nothing.
 - A change to the limit alone searches nothing, and every form keeps its status and its correction.

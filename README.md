@@ -149,16 +149,47 @@ form. If they've left, find their id by `GET /assistants`, and send `DELETE /ass
 | `proposed` | It has a `correction` |
 | `no_donor` | Changing `fields_to_change` would do, but no clean form with loans left had values that fit |
 | `impossible` | Nothing passes the rules without altering a confirmed field |
-| `too_hard` | The search gave up, which in trials took a form with about 20 wrong answers, or 50 of 200 blank. It never settles for a larger correction |
+| `too_hard` | The search gave up, as described below. It never settles for a larger correction |
 | `pending` | It isn't clean, and hasn't been searched since its correction or all of them were withdrawn, or its request was cut off |
 
 A survey may have 200 questions of 1,000 categories, 1,000 rules of 20 questions a side, and 10,000
-forms. Its JSON may take 1 MiB, and a name or an answer 200 bytes. With 1,500 forms of 40 questions,
-a correction takes about 30 ms. With 10,000 of 200, it takes about a second, or ten if every rule is
-as large as it may be. The slowest found in trials took 80 s: one answer broke 999 such rules, and
-none of 9,900 clean forms fitted. A survey's searches run one at a time. Storing a revision takes up
-to 0.2 s on the largest form, and up to 1.5 s if it withdraws 9,999 of the largest corrections. A
-new limit takes 0.05 s if it keeps that many, and about a second if it withdraws them.
+forms. Its JSON may take 1 MiB, and a name or an answer 200 bytes.
+
+### Which forms are too hard
+
+A form that one change would put right never is, whatever the rules and however many clean forms there
+are. Any other gets a fixed amount of work, and is `too_hard` if it has too many combinations of
+changes to compare. That depends on the rules as much as on the form. In trials it took:
+- **Two wrong answers,** under 1,000 overlapping rules of 20 questions a side.
+- **20 to 30 wrong answers, or 60 blanks and 10 wrong answers,** under 1,000 rules of two or three
+  questions. Most such forms were still solved.
+- **Several blank codes whose follow-ups have to change too.** What counts is how many different sets
+  of follow-ups the categories need, multiplied over the codes. Two codes with 99 follow-ups each were
+  solved, and so were five with ten each. Three with 60 weren't, nor six with ten, nor two of 500
+  categories that each need a different ten.
+
+Finding a donor has five times that work to itself, and a clean form that fails for the same reason as
+an earlier one costs very little of it. No trial used it up, but thousands of clean forms that fail
+for different reasons, under very large rules, could. A call-back that settles some of a form's
+answers has it searched again.
+
+### How long it takes
+
+These were measured on this build, on a machine with four cores.
+
+| Request | Time |
+|-|-|
+| A correction, among 1,500 forms of 40 questions | 20 ms |
+| The same, among 10,000 forms of 200 questions, under 1,000 small rules | 0.5 s |
+| The same, or the report, if every rule is as large as it may be | 4 to 6 s |
+| Giving up on a form | up to 4 s more |
+| The slowest batch in trials, with those rules and forms, and two that were `too_hard` | 12 s |
+| A revision of the largest form | 0.03 s, or 0.6 s if it withdraws 9,999 of the largest corrections |
+| A new limit | 0.01 s if it keeps that many, and 0.6 s if it withdraws them |
+
+A survey's searches run one at a time, and a request has two minutes, including its wait. A batch ends
+early, with a `next`, once it has done the work of two `too_hard` forms, or where a confirmation or a
+revision has overtaken it. What it found up to there is saved.
 
 ## What's proved, and what isn't
 
@@ -209,6 +240,8 @@ holds 10,000 forms, and the JSON of a form, confirmation or revision may take 25
   revised or among the fields to change, exactly once, and no other form. Its `revised` counts just
   those whose current answer differs from the original. A form that's `pending`, `impossible` or
   `too_hard` has no fields to change, so its broken rules add nothing to these counts.
+- The search never says `too_hard` of a form that one change would put right. A form that an earlier
+  release called `too_hard` stays so until it's searched again.
 - A survey is called contradictory only if no form could pass it.
 
 It's also proved that every route but `POST /login` and `GET /healthz` needs a sign-in, and that a
@@ -220,14 +253,17 @@ a correction's being the smallest and a new confirmation's being of a question, 
 a survey adds or alters no correction, and leaves none standing if the questions or rules differ.
 
 **Only tested:**
-- That the search finishes and doesn't say `too_hard`, that the fields named for `no_donor` would
-  do, that a donor is found when one fits and is the most similar, and that contradictory rules are
+- That the search finishes, which other forms are `too_hard`, that the fields named for `no_donor`
+  would do, that a donor is found when one fits and is the most similar, and that contradictory rules are
   noticed. Findings are compared with trying every combination, on random surveys that are small, or
   have 60 overlapping rules on 9 questions, or have up to 999 categories a question. Adding
   hundreds of clean forms and rules has to leave them the same. Rules that contradict each other
   only in an intricate way can go unnoticed, as when 12 questions must all differ in 11 categories.
-  Beyond what's tested, even one wrong answer can be `too_hard` when a donor fits, given a long chain
-  of rules and thousands of clean forms (REVIEWS.md).
+  Forms are also drawn with up to three blank codes, and with up to four wrong answers under long
+  chains of rules, among 9,998 clean forms that don't fit.
+- That a search answers in time, and that one form's search doesn't cost the others their corrections.
+  The scripts in test/ try that in the built server, with the largest rules and forms, and with
+  searches that give up or go deep. One also runs the command above for changing the limit.
 - The statuses, fields to change and loans that are shown, and the report's other counts. They're
   compared with a plain model after each of a random series of submissions, confirmations,
   revisions, searches and changes to the survey. So are the statuses of refusals.

@@ -1,5 +1,8 @@
 # Reviews
 
+Both bugs below have since been fixed. So have the gaps on two blank codes, a respelled question and
+the command for the limit, and the owner has settled the one on lowering the limit.
+
 ## 2027-01-07, of 3ae63a0
 
 ### Bug: enough clean forms make one wrong answer `too_hard`

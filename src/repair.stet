@@ -15,7 +15,7 @@ import ./smallest {
 }
 import ./survey { DonorLimit, Name, Survey }
 
-// This is a second or two of work.
+// This is about a second of work, or four under the largest rules.
 pub const steps_per_form = 100_000_000
 
 // Once a form's fields are known, it gets this much more to find a donor. It doesn't grow with the
