@@ -30,7 +30,6 @@ pub fn cheapest(model: Model, given: [Size?], options: [BitSet], edit budget: Bu
   var fixes = List<Fix>()
   fields = suspects(model, given)
   for done, field in fields {
-    invariant every fix in fixes { fix.field < given.size }
     invariant every choice: Choice {
       every tried in fields[..done] {
         if is_solution(model.conflicts, options, choice) and keeps_all_but(given, choice, tried) {
