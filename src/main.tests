@@ -8,27 +8,15 @@ import server/scenarios { Reply, TestClient, anonymous, as_user, kill, set_disk_
 import server/two_worlds
 import ./checking { Answers }
 import ./old_data
-import ./plain_accounts { PlainAccounts }
 import ./plain_office { PlainForm, PlainOffice, PlainReport, PlainRevision }
 import ./revision { Revision }
-import ./samples { add_code, answers_of, business, business_json }
+import ./samples { add_code, answers_of, business, business_json, small_json }
+import ./scenes/office { assistants_of, hire, log_in, try_log_in }
 import ./survey { Name, Survey }
 import ./worlds
 
-fn with_server(scenario: fn()) {
+pub fn with_server(scenario: fn()) {
   scenarios.run(main, settings: ["CHIEF_NAME=chief", "CHIEF_PASSWORD=chief password"], scenario)
-}
-
-fn try_log_in(name: Str) -> Reply {
-  anonymous().post("/login", "name={name}&password={name}+password", :form)
-}
-
-fn log_in(name: Str) -> TestClient { as_user(name).with_login(try_log_in(name)) }
-
-// Has the chief add an assistant, and returns their id.
-fn hire(chief: TestClient, name: Str) -> Text {
-  account = json.object().put("name", name).put("password", "{name} password").finish()
-  chief.post("/assistants", account).text_at("id")
 }
 
 // Runs a scene with the chief and an assistant, once the sample survey is stored as "2027".
@@ -85,109 +73,25 @@ test "a survey with a mistake is refused, and the reply says where it is" with s
   })
 }
 
-test "an assistant can read a survey, but can't change it or the accounts" with scenarios {
-  with_server(() => {
-    chief = log_in("chief")
-    id = hire(chief, "ann")
-    ann = log_in("ann")
-    expect chief.put("/surveys/2027", business_json).status() == 201
-    expect ann.get("/surveys/2027").status() == 200
-    expect ann.put("/surveys/2027", business_json).status() == 403
-    expect ann.post("/assistants", `{"name":"bo","password":"bo password"}`).status() == 403
-    expect ann.delete("/assistants/{id}").status() == 403
-  })
-}
-
-test "a removed assistant is shut out, and the chief can't be removed" with scenarios {
-  with_server(() => {
-    chief = log_in("chief")
-    id = hire(chief, "ann")
-    ann = log_in("ann")
-    expect chief.get("/assistants").json_at("assistants")
-      == "[{json.object().put("id", id).put("name", "ann").finish()}]"
-    expect chief.delete("/assistants/{id}").status() == 204
-    expect ann.get("/surveys/2027").status() == 401
-
-    chief_id = try_log_in("chief").text_at("id")
-    expect chief.delete("/assistants/{chief_id}").status() == 404
-  })
-}
-
-test "a new password ends the old sessions" with scenarios {
-  with_server(() => {
-    chief = log_in("chief")
-    reply = chief.post("/password", `{"old_password":"chief password","new_password":"a new one!"}`)
-    expect chief.get("/assistants").status() == 401
-    expect as_user("chief").with_login(reply).get("/assistants").status() == 200
-    expect try_log_in("chief").status() == 401
-  })
-}
-
-// An empty name counts as none.
-fn start_as(name: Str) {
-  start(["CHIEF_NAME={name}", "CHIEF_PASSWORD={name} password"])
-}
-
-data Account { id: Text, name: Text }
-data AccountList is Json { assistants: List<Account> }
-
-fn assistants_of(chief: TestClient) -> List<Account> {
-  json.decode<AccountList>(chief.get("/assistants").body).assistants
-}
-
-const small_survey = `
-  {
-    "questions": {
-      "sector": {"categories": ["fishing", "retail"], "trust": 9},
-      "boats":  {"categories": ["none", "one", "several"], "trust": 3},
-      "vat":    {"categories": ["yes", "no"], "trust": 5}
-    },
-    "rules": {
-      "fishers have boats": {"when": {"sector": ["fishing"]}, "then": {"boats": ["one", "several"]}}
-    },
-    "donor_limit": 2
-  }
-  `
-
 const clean_form = `{"answers":{"sector":"fishing","boats":"one","vat":"no"}}`
 
-test "a new chief replaces the old one, who can be removed and doesn't come back" with scenarios {
-  with_server(() => {
-    chief = log_in("chief")
-    expect chief.put("/surveys/s", small_survey).status() == 201
-    expect chief.put("/surveys/s/forms/F1", clean_form).status() == 201
-    _ = chief.put("/surveys/s/forms/F2", clean_form.replace("one", "none"))
-    forms = chief.get("/surveys/s/forms")
-    expect forms.text_at("forms.1.status") == "proposed"
-
-    start_as("mere")
-    expect chief.put("/surveys/s", small_survey).status() == 403
-    expect chief.delete("/surveys/s/corrections").status() == 403
-    expect chief.get("/assistants").status() == 403
-    expect chief.post("/assistants", `{"name":"bo","password":"bo password"}`).status() == 403
-    expect chief.get("/surveys/s/forms/F1").status() == 200
-    expect log_in("chief").get("/surveys/s/forms").body == forms.body
-    mere = log_in("mere")
-    listed = assistants_of(mere)
-    expect listed.map(account => account.name) == ["chief"]
-
-    expect mere.delete("/assistants/{listed[0].id}").status() == 204
-    expect chief.get("/surveys/s").status() == 401 and try_log_in("chief").status() == 401
-    start_as("chief")
-    expect try_log_in("chief").status() == 401
-    expect mere.put("/surveys/s", small_survey).status() == 204
-
-    _ = hire(mere, "ann")
-    for name in ["ann", ""] {
-      start(["CHIEF_NAME={name}", "CHIEF_PASSWORD=another password"])
-      expect mere.put("/surveys/s", small_survey).status() == 204
-      expect log_in("ann").put("/surveys/s", small_survey).status() == 403
-    }
-  })
+// Runs a scene in which nothing has started yet. `earlier` stands in for `main` until a start has
+// BUILD=new.
+pub fn with_upgrade<E: Shown>(earlier: concurrent fn() fails E, scene: fn()) {
+  scenarios.run(
+    () => {
+      if Env.get("BUILD") != "old" { return main() }
+      earlier() catch e { panic("{e}") }
+      0
+    },
+    autostart: false,
+    settings: ["BUILD=old"],
+    scene,
+  )
 }
 
 // Starts as earlier releases did, which added a chief beside any others.
-fn old_main() {
+pub fn main_that_adds_chiefs() {
   with saved_state.Store = database.open() {
     members.add_admin_from_env("CHIEF_NAME", "CHIEF_PASSWORD", database, role: chief_role)
     config = http.Config { staff_role: chief_role }
@@ -200,159 +104,6 @@ fn old_main() {
       add_routes,
       store: database.upkeep(),
     )
-  }
-}
-
-fn either_build() -> u8 {
-  if Env.get("BUILD") != "old" { return main() }
-  old_main() catch e { panic("{e}") }
-  0
-}
-
-// Runs a scene on data in which each of these is a chief. Start with BUILD=new to upgrade.
-fn with_old_chiefs(names: [Str], scene: fn()) {
-  scenarios.run(either_build, autostart: false, settings: ["BUILD=old"], () => {
-    for name in names { start_as(name) }
-    scene()
-  })
-}
-
-test "of several chiefs in older data, the one who's named stays" with scenarios {
-  (named, other) = each(("mere", "chief"), ("chief", "mere"))
-  with_old_chiefs(["chief", "mere"], () => {
-    former = log_in(other)
-    expect former.put("/surveys/s", small_survey).status() == 201
-
-    start(["BUILD=new", "CHIEF_NAME={named}", "CHIEF_PASSWORD="])
-    expect assistants_of(log_in(named)).map(account => account.name) == [other]
-    expect former.put("/surveys/s", small_survey).status() == 403
-  })
-}
-
-test "an assistant takes over by a new name, or by their own once they're removed" with scenarios {
-  new_name = each("ann2", "ann")
-  with_server(() => {
-    chief = log_in("chief")
-    id = hire(chief, "ann")
-    ann = log_in("ann")
-    if new_name == "ann" { expect chief.delete("/assistants/{id}").status() == 204 }
-    start(["CHIEF_NAME={new_name}", "CHIEF_PASSWORD=a chief's own"])
-    login = json.object().put("name", new_name).put("password", "a chief's own").finish()
-    successor = as_user("successor").with_login(anonymous().post("/login", login))
-    if new_name != "ann" { expect successor.delete("/assistants/{id}").status() == 204 }
-
-    expect assistants_of(successor).map(account => account.name) == ["chief"]
-    expect ann.get("/surveys").status() == 401 and try_log_in("ann").status() == 401
-  })
-}
-
-test "the chief stays if the new one's account can't be made" with scenarios {
-  (name, password) = each(("mere", ""), ("mere", "short"), (" mere ", "mere password"))
-  with_server(() => {
-    chief = log_in("chief")
-    start(["CHIEF_NAME={name}", "CHIEF_PASSWORD={password}"])
-    expect assistants_of(chief).is_empty()
-  })
-}
-
-test "a start that changes no account works on a full disk" with scenarios {
-  with_office((chief, _) => {
-    set_disk_fault(:full)
-    start([])
-    expect assistants_of(chief).size == 1
-  })
-}
-
-test "whatever fails in a handover, the office has just one chief" with scenarios {
-  set_time_limit(120s)
-  with_server(() => {
-    chief = log_in("chief")
-    simulate(() => {
-      start_as("mere")
-      start_as("")  // This wouldn't finish a handover that was cut off.
-    })
-
-    if try_log_in("mere").status() == 200 {
-      expect assistants_of(log_in("mere")).map(account => account.name) == ["chief"]
-      expect chief.get("/assistants").status() == 403
-    } else {
-      expect assistants_of(chief).is_empty()
-    }
-  })
-}
-
-// Each person keeps the first token that they got for their account.
-data Person { id: Text, client: TestClient }
-
-fn logged_in(name: Str) -> Person {
-  reply = try_log_in(name)
-  Person { id: reply.text_at("id"), client: as_user(name).with_login(reply) }
-}
-
-test "whatever the starts, only the chief is in charge, and sees every other account" (seed: u64)
-    with scenarios {
-  set_time_limit(120s)
-  names: List<Str> = ["chief", "mere", "ann", "bo", "tui", "kai"]
-  var rng = random.new(seed)
-  first_chiefs = names.first_items(1 + rng.below(3))
-  with_old_chiefs(first_chiefs, () => {
-    var people = Map.of(first_chiefs, name => (Text(name), logged_in(name)))
-    var removed = List<Person>()
-    var office = PlainAccounts {
-      chief: "chief",
-      older_chiefs: Set.of(people.keys()[1..]),
-      named: Set.of(people.keys()),
-    }
-
-    _ = people["chief"].client.put("/surveys/s", small_survey)
-    start(["BUILD=new", "CHIEF_NAME="])
-    for _ in 0..12 {
-      name = names[rng.below(names.size)]
-      caller = if rng.below(4) == 0 { worlds.pick(edit rng, people.keys()) } else { office.chief }
-      match rng.below(8) {
-        0..=2 => {
-          // Names that differ only in case are the same.
-          spelled = if rng.below(3) == 0 { name.upper_ascii() } else { Text(name) }
-          start(["CHIEF_NAME={spelled}", "CHIEF_PASSWORD={name} password"])
-          office.start(name)
-        }
-        3 => {
-          start_as("")
-          office.start("")
-        }
-        4 | 5 => {
-          account = json.object().put("name", name).put("password", "{name} password").finish()
-          expect people[caller].client.post("/assistants", account).status()
-            == office.add(caller, name)
-        }
-        else => {
-          leaver = worlds.pick(edit rng, people.keys())
-          expect people[caller].client.delete("/assistants/{people[leaver].id}").status()
-            == office.remove(caller, leaver)
-          if not office.has(leaver) { removed.push(people.swap_remove(leaver) else continue) }
-        }
-      }
-
-      if office.has(name) and not people.has(name) { people[name] = logged_in(name) }
-      for person in removed { expect person.client.get("/surveys/s").status() == 401 }
-      for who, person in people { expect_access(office, who, person.client) }
-    }
-
-    for name in names {
-      expect try_log_in(name).status() == if office.has(name) { 200 } else { 401 }
-    }
-  })
-}
-
-fn expect_access(office: PlainAccounts, name: Str, client: TestClient) {
-  expect client.get("/surveys/s").status() == 200
-  if office.is_chief(name) {
-    expect client.put("/surveys/s", small_survey).status() == 204
-    expect Set.of(assistants_of(client).map(account => account.name.lower_ascii()))
-      == office.assistants
-  } else {
-    expect client.put("/surveys/s", small_survey).status() == 403
-    expect client.get("/assistants").status() == 403
   }
 }
 
@@ -613,7 +364,7 @@ test "the report counts a blank or invalid answer once, whatever becomes of its 
     with scenarios {
   with_server(() => {
     chief = log_in("chief")
-    _ = chief.put("/surveys/s", small_survey)
+    _ = chief.put("/surveys/s", small_json)
     _ = chief.put("/surveys/s/forms/F1", clean_form)
     f2 = chief.put("/surveys/s/forms/F2", `{"answers":{"sector":"fishing","boats":"none"}}`)
     expect f2.text_at("status") == "proposed"
@@ -633,7 +384,7 @@ test "the report counts a blank or invalid answer once, whatever becomes of its 
     expect repair_counts(chief) == "sector 0/0/0, boats 1/0/0, vat 2/0/0"
 
     online = `"trust": 5}, "online": {"categories": ["yes", "no"], "trust": 1}`
-    expect chief.put("/surveys/s", small_survey.replace(`"trust": 5}`, online)).status() == 204
+    expect chief.put("/surveys/s", small_json.replace(`"trust": 5}`, online)).status() == 204
     expect chief.get("/surveys/s/report").int_at("statuses.pending") == 3
     expect repair_counts(chief) == "sector 0/0/0, boats 1/0/0, vat 2/0/0, online 3/0/0"
   })
@@ -688,7 +439,7 @@ test "whatever fails, an acknowledged form is kept and a retry doesn't borrow tw
   })
 }
 
-// From here on, forms of `small_survey` are written as "fishing one no", and "-" is a blank.
+// From here on, forms of `small_json` are written as "fishing one no", and "-" is a blank.
 fn small_answers(line: Str) -> Text {
   names: List<Str> = ["sector", "boats", "vat"]
   var answers = Map<Text, Text>()
@@ -728,11 +479,11 @@ fn statuses(client: TestClient) -> Text {
     .join(", ")
 }
 
-// Runs a scene with the chief and an assistant, once `small_survey` is stored as "s" with four
+// Runs a scene with the chief and an assistant, once `small_json` is stored as "s" with four
 // forms.
 fn with_four_forms(scene: fn(TestClient, TestClient)) {
   with_office((chief, ann) => {
-    _ = chief.put("/surveys/s", small_survey)
+    _ = chief.put("/surveys/s", small_json)
     for at, line in ["fishing one no", "fishing none no", "retail none -", "fishing none yes"] {
       expect submit_small(ann, "F{at + 1}", line).status() == 201
     }
@@ -799,7 +550,7 @@ test "call-backs and keying slips revise forms, and the corrections follow" with
     // The revisions outlast their author, a change to the survey and a crash.
     kept = histories(chief)
     expect chief.delete("/assistants/{assistants_of(chief)[0].id}").status() == 204
-    _ = chief.put("/surveys/s", small_survey.replace(`"trust": 5`, `"trust": 6`))
+    _ = chief.put("/surveys/s", small_json.replace(`"trust": 5`, `"trust": 6`))
     kill()
     start([])
     expect histories(chief) == kept and kept[0].revisions[2].by == "ann"
@@ -875,7 +626,7 @@ test "a stored revision can be sent again, whatever has changed since" with scen
     first = revise(ann, "F1", 1, "keying_slip", `{"boats":"several","vat":"yes"}`)
     expect first.json_at("withdrawn") == `["F2","F3"]`
     _ = revise(ann, "F1", 2, "call_back", `{"boats":"one"}`)
-    _ = chief.put("/surveys/s", small_survey.replace(`"vat"`, `"tax"`))
+    _ = chief.put("/surveys/s", small_json.replace(`"vat"`, `"tax"`))
     kept = histories(ann)
 
     again = revise(chief, "F1", 1, "keying_slip", `{"vat":"yes","boats":"several"}`)
@@ -986,7 +737,7 @@ test "whatever fails, a revision is stored once, together with its withdrawals" 
   })
 }
 
-fn set_limit(client: TestClient, limit: Int, survey: Str = small_survey) -> Reply {
+fn set_limit(client: TestClient, limit: Int, survey: Str = small_json) -> Reply {
   client.put("/surveys/s", survey.replace(`"donor_limit": 2`, "\"donor_limit\": {limit}"))
 }
 
@@ -1049,8 +800,7 @@ test "changing only the limit keeps the corrections, and later searches go by it
 
     // Any other change withdraws them all, and a new limit doesn't bring them back.
     for limit in [4, 5] {
-      expect set_limit(chief, limit, small_survey.replace(`"trust": 5`, `"trust": 6`)).status()
-        == 204
+      expect set_limit(chief, limit, small_json.replace(`"trust": 5`, `"trust": 6`)).status() == 204
       expect statuses(ann) == "F1 clean, F2 pending, F3 pending, F4 clean, F5 pending, F6 pending"
       for id in ["F1", "F4"] { expect get_small(ann, id).int_at("loans") == 0 }
     }
@@ -1090,7 +840,7 @@ test "any other difference withdraws every correction, with or without a new lim
   )
 
   with_four_forms((chief, ann) => {
-    expect set_limit(chief, each(2, 3), small_survey.replace(stored, changed)).status() == 204
+    expect set_limit(chief, each(2, 3), small_json.replace(stored, changed)).status() == 204
     expect statuses(ann).ends_with("F2 pending, F3 pending, F4 pending")
   })
 }
@@ -1129,9 +879,9 @@ test "whatever fails, a lower limit is stored together with its withdrawals" wit
   })
 }
 
-// `small_survey`, with these questions in place of vat.
+// `small_json`, with these questions in place of vat.
 fn small_survey_with(names: [Name]) -> Text {
-  var survey = json.decode<Survey>(small_survey)
+  var survey = json.decode<Survey>(small_json)
   question = survey.questions.swap_remove("vat") else panic("it asks about vat")
   for name in names { survey.questions[name] = question }
   json.encode(survey)
@@ -1139,7 +889,7 @@ fn small_survey_with(names: [Name]) -> Text {
 
 test "a confirmed question can't be respelled or dropped" with scenarios {
   with_office((chief, ann) => {
-    _ = chief.put("/surveys/s", small_survey)
+    _ = chief.put("/surveys/s", small_json)
     _ = submit_small(ann, "D", "fishing one yes")
     _ = submit_small(ann, "F", "fishing none no", confirmed: `["vat"]`)
     expect statuses(ann) == "D clean, F borrows boats one from D"
@@ -1164,7 +914,7 @@ test "a call-back keeps its question in its own survey, and other questions come
     with scenarios {
   with_office((chief, ann) => {
     for id in ["s", "t"] {
-      _ = chief.put("/surveys/{id}", small_survey)
+      _ = chief.put("/surveys/{id}", small_json)
       expect ann.put("/surveys/{id}/forms/F", clean_form).status() == 201
     }
 
@@ -1172,7 +922,7 @@ test "a call-back keeps its question in its own survey, and other questions come
     expect chief.put("/surveys/s", small_survey_with([])).status() == 409
     expect chief.put("/surveys/t", small_survey_with([])).status() == 204
     expect chief.put("/surveys/s", small_survey_with(["vat", "online"])).status() == 204
-    expect chief.put("/surveys/s", small_survey).status() == 204
+    expect chief.put("/surveys/s", small_json).status() == 204
   })
 }
 
@@ -1223,21 +973,18 @@ test "a form with two blank codes of 500 categories is corrected" with scenarios
   })
 }
 
-fn old_data_or_main() -> u8 {
-  if Env.get("BUILD") != "old" { return main() }
-  old_data.write(small_survey) catch e { panic("{e}") }
-  0
-}
-
 // Runs a scene with the chief and an assistant, on what `old_data` writes.
 fn with_old_data(scene: fn(TestClient, TestClient)) {
-  scenarios.run(old_data_or_main, autostart: false, settings: ["BUILD=old"], () => {
-    expect scenarios.run_command("").exit_code == 0
-    start(["BUILD=new", "CHIEF_NAME=chief", "CHIEF_PASSWORD=chief password"])
-    chief = log_in("chief")
-    _ = hire(chief, "ann")
-    scene(chief, log_in("ann"))
-  })
+  with_upgrade(
+    () => old_data.write(small_json),
+    () => {
+      expect scenarios.run_command("").exit_code == 0
+      start(["BUILD=new", "CHIEF_NAME=chief", "CHIEF_PASSWORD=chief password"])
+      chief = log_in("chief")
+      _ = hire(chief, "ann")
+      scene(chief, log_in("ann"))
+    },
+  )
 }
 
 test "a confirmed question that was dropped in older data blocks nothing" with scenarios {
@@ -1247,12 +994,12 @@ test "a confirmed question that was dropped in older data blocks nothing" with s
     reply = ann.post("/surveys/t/forms/F/confirmations", `{"confirmed":["island","boats"]}`)
     expect reply.status() == 200 and reply.json_at("confirmed") == `["island","boats"]`
 
-    for survey in [Text(small_survey), small_survey_with([]), small_survey_with(["island"])] {
+    for survey in [Text(small_json), small_survey_with([]), small_survey_with(["island"])] {
       expect chief.put("/surveys/t", survey).status() == 204
     }
 
     // Now that it's back, it stays.
-    expect chief.put("/surveys/t", small_survey).status() == 409
+    expect chief.put("/surveys/t", small_json).status() == 409
   })
 }
 

@@ -22,14 +22,36 @@ pub const business_json = `
   }
   `
 
-pub fn business() -> Survey {
-  json.decode<Survey>(business_json) catch e { panic("{e}") }
+pub const small_json = `
+  {
+    "questions": {
+      "sector": {"categories": ["fishing", "retail"], "trust": 9},
+      "boats":  {"categories": ["none", "one", "several"], "trust": 3},
+      "vat":    {"categories": ["yes", "no"], "trust": 5}
+    },
+    "rules": {
+      "fishers have boats": {"when": {"sector": ["fishing"]}, "then": {"boats": ["one", "several"]}}
+    },
+    "donor_limit": 2
+  }
+  `
+
+// A scene stores the survey under its `id`.
+pub table Sample | id: Str | text: Str {
+  business       | "2027"  | business_json
+  small          | "s"     | small_json
 }
 
+pub fn Sample.survey(self) -> Survey {
+  json.decode<Survey>(@text) catch e { panic("{e}") }
+}
+
+pub fn business() -> Survey { Sample.business.survey() }
+
 // Reads answers in the order of the questions, as in "fishing one few low north". "-" is a blank.
-pub fn answers_of(line: Str) -> Answers {
+pub fn answers_of(line: Str, sample: Sample = :business) -> Answers {
   var answers: Answers = Map()
-  names = business().questions.keys()
+  names = sample.survey().questions.keys()
   for at, word in line.split(' ').list() {
     if word != "-" { answers[names[at]] = word }
   }
