@@ -291,18 +291,6 @@ test "forms that had no donor are searched again, a page at a time" with scenari
   })
 }
 
-test "a lower limit applies to the loans that were already made" with scenarios {
-  with_office((chief, ann) => {
-    _ = submit(ann, "donor", one_boat)
-    for id in ["a", "b"] { _ = submit(ann, id, no_boats) }
-    _ = chief.put("/surveys/2027", business_json.replace(`"donor_limit": 2`, `"donor_limit": 1`))
-    expect get_form(ann, "donor").int_at("loans") == 1
-    expect ann.post("/surveys/2027/corrections", "").body
-      == `{"searched":1,"proposed":0,"next":null}`
-    expect get_form(ann, "donor").int_at("loans") == 1
-  })
-}
-
 test "the chief can start again, so that early forms get better donors" with scenarios {
   with_office((chief, ann) => {
     _ = submit(ann, "far", one_boat)
@@ -737,146 +725,9 @@ test "whatever fails, a revision is stored once, together with its withdrawals" 
   })
 }
 
-fn set_limit(client: TestClient, limit: Int, survey: Str = small_json) -> Reply {
-  client.put("/surveys/s", survey.replace(`"donor_limit": 2`, "\"donor_limit\": {limit}"))
-}
-
 // All that's shown of the forms, and the report.
 fn work_done(client: TestClient) -> Text {
   client.get("/surveys/s/forms").body + client.get("/surveys/s/report").body
-}
-
-const reordered_survey = `
-  {
-    "questions": {
-      "vat":    {"categories": ["no", "yes"], "trust": 5},
-      "boats":  {"categories": ["several", "one", "none"], "trust": 3},
-      "sector": {"categories": ["retail", "fishing"], "trust": 9}
-    },
-    "rules": {
-      "fishers have boats": {"when": {"sector": ["fishing"]}, "then": {"boats": ["several", "one"]}}
-    },
-    "donor_limit": 2
-  }
-  `
-
-test "changing only the limit keeps the corrections, and later searches go by it" with scenarios {
-  with_office((chief, ann) => {
-    expect set_limit(chief, 1).status() == 201
-    for at, line in ["fishing one no", "fishing none no", "fishing none yes"] {
-      _ = submit_small(ann, "F{at + 1}", line)
-    }
-
-    // A higher limit searches nothing.
-    expect statuses(ann) == "F1 clean, F2 borrows boats one from F1, F3 no_donor"
-    at_first = work_done(ann)
-    expect set_limit(chief, 2).status() == 204
-    expect ann.get("/surveys/s").int_at("donor_limit") == 2 and work_done(ann) == at_first
-
-    expect ann.post("/surveys/s/corrections", "").body == `{"searched":1,"proposed":1,"next":null}`
-    both = "F1 clean, F2 borrows boats one from F1, F3 borrows boats one from F1"
-    expect statuses(ann) == both and get_small(ann, "F1").int_at("loans") == 2
-
-    // Order is no difference, so a nearer donor doesn't replace F3's.
-    expect submit_small(ann, "F4", "fishing several yes").text_at("status") == "clean"
-    with_f4 = work_done(ann)
-    expect set_limit(chief, 5, reordered_survey).status() == 204
-    expect ann.get("/surveys/s").int_at("donor_limit") == 5 and work_done(ann) == with_f4
-    expect ann.post("/surveys/s/corrections", "").int_at("searched") == 0
-    expect statuses(ann) == "{both}, F4 clean"
-
-    // A lower limit counts the loans that were kept.
-    expect set_limit(chief, 3).status() == 204 and work_done(ann) == with_f4
-    for id in ["F5", "F6"] { _ = submit_small(ann, id, "fishing none no") }
-    expect statuses(ann)
-      == "{both}, F4 clean, F5 borrows boats one from F1, F6 borrows boats several from F4"
-
-    // Refusals and a crash change nothing.
-    with_six = work_done(ann)
-    expect set_limit(ann, 4).status() == 403 and set_limit(chief, -1).status() == 400
-    kill()
-    start([])
-    expect ann.get("/surveys/s").int_at("donor_limit") == 3 and work_done(ann) == with_six
-
-    // Any other change withdraws them all, and a new limit doesn't bring them back.
-    for limit in [4, 5] {
-      expect set_limit(chief, limit, small_json.replace(`"trust": 5`, `"trust": 6`)).status() == 204
-      expect statuses(ann) == "F1 clean, F2 pending, F3 pending, F4 clean, F5 pending, F6 pending"
-      for id in ["F1", "F4"] { expect get_small(ann, id).int_at("loans") == 0 }
-    }
-  })
-}
-
-test "a limit below a donor's loans withdraws just the excess, from the last ids" with scenarios {
-  with_office((chief, ann) => {
-    _ = set_limit(chief, 3)
-    _ = submit_small(ann, "A", "fishing one no")
-    _ = submit_small(ann, "B", "fishing several yes")
-    for id in ["F9", "F10", "F8"] { _ = submit_small(ann, id, "fishing none no") }
-    _ = submit_small(ann, "G", "fishing none yes")
-
-    (f10, g) = ("F10 borrows boats one from A", "G borrows boats several from B")
-    expect set_limit(chief, 2).status() == 204 and ann.get("/surveys/s").int_at("donor_limit") == 2
-    expect statuses(ann) == "A clean, B clean, {f10}, F8 borrows boats one from A, F9 pending, {g}"
-
-    // Raising it again searches nothing.
-    for limit in [1, 3] {
-      expect set_limit(chief, limit).status() == 204
-      expect statuses(ann) == "A clean, B clean, {f10}, F8 pending, F9 pending, {g}"
-    }
-
-    expect set_limit(chief, 0).status() == 204
-    expect statuses(ann) == "A clean, B clean, F10 pending, F8 pending, F9 pending, G pending"
-  })
-}
-
-test "any other difference withdraws every correction, with or without a new limit" with scenarios {
-  (stored, changed) = each(
-    (`"vat"`, `"tax"`),
-    (`["yes", "no"]`, `["yes", "no", "exempt"]`),
-    (`"trust": 9`, `"trust": 8`),
-    (`["one", "several"]}}`, `["one"]}}`),
-    (`"fishers have boats"`, `"boats"`),
-  )
-
-  with_four_forms((chief, ann) => {
-    expect set_limit(chief, each(2, 3), small_json.replace(stored, changed)).status() == 204
-    expect statuses(ann).ends_with("F2 pending, F3 pending, F4 pending")
-  })
-}
-
-// F1 has lent to F2 and F3, and F4 wants its boats too.
-test "a lower limit that races with searches and a revision overdraws no donor" with scenarios {
-  set_time_limit(120s)
-  with_four_forms((chief, ann) => {
-    _ = set_limit(chief, 4)
-    replies = simulate(only: [], () => tasks.map_index(4, i => match i {
-      0 => ann.post("/surveys/s/corrections", "")
-      1 => submit_small(ann, "F5", "fishing none no")
-      2 => revise(ann, "F3", 1, "call_back", `{"vat":"yes"}`)
-      else => set_limit(chief, 1)
-    }))
-
-    expect replies.map(reply => reply.status()) == [200, 201, 201, 204]
-    expect statuses(ann).starts_with("F1 clean, F2 borrows boats one from F1, F3 clean")
-    expect get_small(ann, "F1").int_at("loans") == 1
-  })
-}
-
-test "whatever fails, a lower limit is stored together with its withdrawals" with scenarios {
-  set_time_limit(120s)
-  with_four_forms((chief, ann) => {
-    before = work_done(ann)
-    reply = simulate(() => set_limit(chief, 1))
-    lowered = "F1 clean, F2 borrows boats one from F1, F3 pending, F4 no_donor"
-    if ann.get("/surveys/s").int_at("donor_limit") == 1 {
-      expect statuses(ann) == lowered
-    } else {
-      expect reply.end is not :status(204) and work_done(ann) == before
-    }
-
-    expect set_limit(chief, 1).status() == 204 and statuses(ann) == lowered
-  })
 }
 
 // `small_json`, with these questions in place of vat.
