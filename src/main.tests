@@ -7,7 +7,6 @@ import server/request_search
 import server/scenarios { Reply, TestClient, anonymous, as_user, kill, set_disk_fault, start, wait }
 import server/two_worlds
 import ./checking { Answers }
-import ./old_data
 import ./plain_office { PlainForm, PlainOffice, PlainReport, PlainRevision }
 import ./revision { Revision }
 import ./samples { add_code, answers_of, business, business_json, small_json }
@@ -34,44 +33,6 @@ fn submit(client: TestClient, id: Str, line: Str) -> Reply {
 }
 
 fn get_form(client: TestClient, id: Str) -> Reply { client.get("/surveys/2027/forms/{id}") }
-
-test "the chief stores a survey, and it survives a crash" with scenarios {
-  with_server(() => {
-    chief = log_in("chief")
-    expect chief.get("/surveys/2027").status() == 404
-    expect chief.put("/surveys/2027", business_json).status() == 201
-    expect chief.put("/surveys/2027", business_json).status() == 204
-
-    kill()
-    start([])
-    expect chief.get("/surveys/2027").body == json.encode(business())
-    expect chief.get("/surveys").body == `{"surveys":["2027"]}`
-    expect anonymous().get("/surveys").status() == 401
-    expect anonymous().get("/surveys/2027").status() == 401
-  })
-}
-
-const contradiction = `"rules": {"everyone fishes from the shore": {"then": {"sector": ["fishing"], "boats": ["none"]}},`
-
-test "a survey with a mistake is refused, and the reply says where it is" with scenarios {
-  (right, wrong, field) = each(
-    (`{"sector": ["fishing"]}`, `{"sectr": ["fishing"]}`, "rules.fishers have boats.when.sectr"),
-    (`["one", "several"]}}`, `["one", "two"]}}`, "rules.fishers have boats.then.boats"),
-    (`{"payroll": ["none"]}`, `{}`, "rules.no staff, no payroll.then"),
-    (`["north", "south"]`, `[]`, "questions.island.categories"),
-    (`"trust": 8`, `"trust": 0`, "questions.island.trust"),
-    (`"island": `, `"boats": `, "questions.boats"),
-    (`"rules": {`, contradiction, "rules"),
-    (`"donor_limit": 2`, `"donor_limit": -1`, "donor_limit"),
-  )
-
-  with_server(() => {
-    chief = log_in("chief")
-    reply = chief.put("/surveys/2027", business_json.replace(right, wrong))
-    expect reply.status() == 400 and reply.text_at("field") == field
-    expect chief.get("/surveys/2027").status() == 404
-  })
-}
 
 const clean_form = `{"answers":{"sector":"fishing","boats":"one","vat":"no"}}`
 
@@ -191,20 +152,6 @@ test "a form with no donor names the fields to change, and a corrected form neve
     reply = submit(ann, "c", no_boats)
     expect reply.text_at("status") == "no_donor"
       and reply.json_at("fields_to_change") == `["boats"]`
-  })
-}
-
-test "changing a survey withdraws its corrections, and no other survey's" with scenarios {
-  with_office((chief, ann) => {
-    _ = submit(ann, "donor", one_boat)
-    _ = submit(ann, "a", no_boats)
-    stricter = business_json.replace(`["one", "several"]}}`, `["several"]}}`)
-    expect chief.put("/surveys/2027", business_json).status() == 204
-    for survey in [business_json, stricter] { _ = chief.put("/surveys/202", survey) }
-    expect get_form(ann, "a").text_at("status") == "proposed"
-
-    expect chief.put("/surveys/2027", stricter).status() == 204
-    for id in ["a", "donor"] { expect get_form(ann, id).text_at("status") == "pending" }
   })
 }
 
@@ -375,36 +322,6 @@ test "the report counts a blank or invalid answer once, whatever becomes of its 
     expect chief.put("/surveys/s", small_json.replace(`"trust": 5}`, online)).status() == 204
     expect chief.get("/surveys/s/report").int_at("statuses.pending") == 3
     expect repair_counts(chief) == "sector 0/0/0, boats 1/0/0, vat 2/0/0, online 3/0/0"
-  })
-}
-
-test "when a question is replaced, forms keep the old answer and are blank on the new one"
-    with scenarios {
-  with_office((chief, ann) => {
-    _ = submit(ann, "old", one_boat)
-    _ = chief.put("/surveys/2027", business_json.replace("island", "atoll"))
-    expect ann.get("/surveys/2027/report").int_at("statuses.pending") == 1
-    answers = json.encode(answers_of(one_boat)).replace("island", "atoll")
-    _ = ann.put("/surveys/2027/forms/new", "\{\"answers\":{answers}}")
-    _ = ann.post("/surveys/2027/corrections", "")
-
-    form = get_form(ann, "old")
-    expect form.json_at("answers") == json.encode(answers_of(one_boat))
-    expect form.json_at("correction.changes") == `{"atoll":"south"}`
-    expect ann.get("/surveys/2027/report").int_at("questions.atoll.needed_repair") == 1
-  })
-}
-
-test "a form can be sent again after its confirmed category is replaced" with scenarios {
-  with_office((chief, ann) => {
-    answers = answers_of(no_boats)
-    body = json.object().put("answers", answers).put("confirmed", ["island"][..]).finish()
-    expect ann.put("/surveys/2027/forms/a", body).status() == 201
-    expect chief.put("/surveys/2027", business_json.replace("north", "atoll")).status() == 204
-    expect ann.put("/surveys/2027/forms/a", body).status() == 200
-
-    reply = ann.post("/surveys/2027/forms/a/confirmations", `{"confirmed":["island","boats"]}`)
-    expect reply.status() == 200 and reply.json_at("confirmed") == `["island","boats"]`
   })
 }
 
@@ -730,73 +647,6 @@ fn work_done(client: TestClient) -> Text {
   client.get("/surveys/s/forms").body + client.get("/surveys/s/report").body
 }
 
-// `small_json`, with these questions in place of vat.
-fn small_survey_with(names: [Name]) -> Text {
-  var survey = json.decode<Survey>(small_json)
-  question = survey.questions.swap_remove("vat") else panic("it asks about vat")
-  for name in names { survey.questions[name] = question }
-  json.encode(survey)
-}
-
-test "a confirmed question can't be respelled or dropped" with scenarios {
-  with_office((chief, ann) => {
-    _ = chief.put("/surveys/s", small_json)
-    _ = submit_small(ann, "D", "fishing one yes")
-    _ = submit_small(ann, "F", "fishing none no", confirmed: `["vat"]`)
-    expect statuses(ann) == "D clean, F borrows boats one from D"
-
-    (survey, work) = (ann.get("/surveys/s").body, work_done(ann))
-    for changed in [small_survey_with(["VAT"]), small_survey_with([])] {
-      reply = chief.put("/surveys/s", changed)
-      expect reply.status() == 409 and reply.text_at("error") == "confirmed_question"
-      expect reply.text_at("field") == "questions.vat"
-      expect ann.get("/surveys/s").body == survey and work_done(ann) == work
-    }
-
-    // A survey that's bad in itself is refused for that.
-    for rule in [`{"then":{"staff":["few"]}}`, `{"then":{"sector":["fishing"],"boats":["none"]}}`] {
-      bad = small_survey_with(["VAT"]).replace(`"rules":{`, "\"rules\":\{\"bad\":{rule},")
-      expect chief.put("/surveys/s", bad).status() == 400
-    }
-  })
-}
-
-test "a call-back keeps its question in its own survey, and other questions come and go"
-    with scenarios {
-  with_office((chief, ann) => {
-    for id in ["s", "t"] {
-      _ = chief.put("/surveys/{id}", small_json)
-      expect ann.put("/surveys/{id}/forms/F", clean_form).status() == 201
-    }
-
-    expect revise(ann, "F", 1, "call_back", `{"vat":"yes"}`).status() == 201
-    expect chief.put("/surveys/s", small_survey_with([])).status() == 409
-    expect chief.put("/surveys/t", small_survey_with([])).status() == 204
-    expect chief.put("/surveys/s", small_survey_with(["vat", "online"])).status() == 204
-    expect chief.put("/surveys/s", small_json).status() == 204
-  })
-}
-
-test "of a confirmation and the dropping of its question, just one is stored" with scenarios {
-  means = each(0..4)
-  with_four_forms((chief, ann) => {
-    replies = simulate(only: [], () => tasks.map_index(2, i => {
-      if i == 0 { return chief.put("/surveys/s", small_survey_with(["VAT"])) }
-      match means {
-        0 => ann.post("/surveys/s/forms/F2/confirmations", `{"confirmed":["vat"]}`)
-        1 => revise(ann, "F2", 1, "call_back", `{"vat":"yes"}`)
-        2 => submit_small(ann, "F2", "fishing none no", confirmed: `["vat"]`)
-        else => submit_small(ann, "F5", "fishing none no", confirmed: `["vat"]`)
-      }
-    }))
-
-    is_confirmed = listed_forms(ann, "/surveys/s/forms").any(form => form.confirmed.has("vat"))
-    expect ann.get("/surveys/s").contains(`"vat"`) == is_confirmed
-    expect replies.map(reply => reply.status())
-      == if is_confirmed { [409, [200, 201][means % 2]] } else { [204, 400] }
-  })
-}
-
 test "a form with two blank codes of 500 categories is corrected" with scenarios {
   var survey = Survey { ..business(), rules: Map(), donor_limit: 5 }
   add_code(edit survey, "a", categories: 500, follow_ups: 10)
@@ -821,49 +671,6 @@ test "a form with two blank codes of 500 categories is corrected" with scenarios
     expect chief.delete("/surveys/s/corrections").status() == 204
     search_small(ann)
     expect statuses(ann) == "D clean, X borrows a c437 and a7 yes and b c12 and b2 yes from D"
-  })
-}
-
-// Runs a scene with the chief and an assistant, on what `old_data` writes.
-fn with_old_data(scene: fn(TestClient, TestClient)) {
-  with_upgrade(
-    () => old_data.write(small_json),
-    () => {
-      expect scenarios.run_command("").exit_code == 0
-      start(["BUILD=new", "CHIEF_NAME=chief", "CHIEF_PASSWORD=chief password"])
-      chief = log_in("chief")
-      _ = hire(chief, "ann")
-      scene(chief, log_in("ann"))
-    },
-  )
-}
-
-test "a confirmed question that was dropped in older data blocks nothing" with scenarios {
-  with_old_data((chief, ann) => {
-    body = `{"answers":{"boats":"one","island":"north"},"confirmed":["island"]}`
-    expect ann.put("/surveys/t/forms/F", body).status() == 200
-    reply = ann.post("/surveys/t/forms/F/confirmations", `{"confirmed":["island","boats"]}`)
-    expect reply.status() == 200 and reply.json_at("confirmed") == `["island","boats"]`
-
-    for survey in [Text(small_json), small_survey_with([]), small_survey_with(["island"])] {
-      expect chief.put("/surveys/t", survey).status() == 204
-    }
-
-    // Now that it's back, it stays.
-    expect chief.put("/surveys/t", small_json).status() == 409
-  })
-}
-
-test "data from before revisions opens, and can be revised" with scenarios {
-  with_old_data((_, ann) => {
-    expect statuses(ann) == "F1 clean, F2 borrows boats one from F1, F3 borrows vat no from F1"
-    expect get_small(ann, "F2").json_at("answers") == small_answers("fishing none no")
-    expect not ann.get("/surveys/s/forms").contains("current_answers")
-    expect not ann.get("/surveys/s/forms").contains("revisions")
-
-    reply = revise(ann, "F1", 1, "call_back", `{"boats":"several"}`)
-    expect reply.json_at("withdrawn") == `["F2"]`
-    expect statuses(ann) == "F1 clean, F2 pending, F3 borrows vat no from F1"
   })
 }
 

@@ -48,6 +48,14 @@ pub fn Sample.survey(self) -> Survey {
 
 pub fn business() -> Survey { Sample.business.survey() }
 
+// `small_json`, with these questions in place of vat.
+pub fn small_with(names: [Name]) -> Text {
+  var survey = Sample.small.survey()
+  question = survey.questions.swap_remove("vat") else panic("it asks about vat")
+  for name in names { survey.questions[name] = question }
+  json.encode(survey)
+}
+
 // Reads answers in the order of the questions, as in "fishing one few low north". "-" is a blank.
 pub fn answers_of(line: Str, sample: Sample = :business) -> Answers {
   var answers: Answers = Map()
