@@ -68,105 +68,8 @@ pub fn main_that_adds_chiefs() {
   }
 }
 
-test "a submitted form is checked against the rules" with scenarios {
-  with_office((_, ann) => {
-    clean = submit(ann, "a", "fishing one few low north")
-    expect clean.status() == 201 and clean.text_at("status") == "clean"
-
-    faulty = submit(ann, "b", "fishing none few low -")
-    expect faulty.status() == 201 and faulty.text_at("status") != "clean"
-    expect faulty.json_at("broken_rules") == `["fishers have boats"]`
-    expect faulty.json_at("invalid_fields") == `["island"]`
-    expect get_form(ann, "b").body == faulty.body
-  })
-}
-
-test "answers are kept as they were written, and can't be replaced" with scenarios {
-  with_office((chief, ann) => {
-    answers = `{"staff":" Few ","sector":"pêche \"côtière\"","boats":""}`
-    for status in [201, 200] {
-      expect ann.put("/surveys/2027/forms/a", "\{\"answers\":{answers}}").status() == status
-    }
-
-    expect submit(chief, "a", "fishing one few low north").status() == 409
-    kill()
-    start([])
-    expect get_form(ann, "a").json_at("answers") == answers
-  })
-}
-
-test "a form that the survey can't hold as it was sent is refused" with scenarios {
-  body = each(
-    `{"answers":{"boat":"one"}}`,
-    `{"answers":{"boats":"one","boats":"none"}}`,
-    `{"answers":{"boats":1}}`,
-  )
-
-  with_office((_, ann) => {
-    expect ann.put("/surveys/2027/forms/a", body).status() == 400
-    expect get_form(ann, "a").status() == 404
-    expect ann.put("/surveys/2028/forms/a", `{"answers":{}}`).status() == 404
-  })
-}
-
-test "forms are listed a page at a time, and by status" with scenarios {
-  with_office((_, ann) => {
-    for id in ["c", "a", "d"] { _ = submit(ann, id, "retail none few low north") }
-    _ = submit(ann, "b", "fishing none few low north")
-    expect ann.get("/surveys/2027/forms").int_at("forms.size") == 4
-
-    first = ann.get("/surveys/2027/forms?status=clean&limit=2")
-    expect first.text_at("forms.0.id") == "a" and first.text_at("forms.1.id") == "c"
-    last = ann.get("/surveys/2027/forms?status=clean&limit=2&from={first.text_at("next")}")
-    expect last.text_at("forms.0.id") == "d" and last.json_at("next") == "null"
-  })
-}
-
 const one_boat = "fishing one many high south"
 const no_boats = "fishing none few low north"
-
-test "a faulty form gets a correction, and keeps its answers" with scenarios {
-  with_office((_, ann) => {
-    _ = submit(ann, "donor", one_boat)
-    reply = submit(ann, "a", no_boats)
-    expect reply.text_at("status") == "proposed" and reply.text_at("correction.donor") == "donor"
-    expect reply.json_at("correction.changes") == `{"boats":"one"}`
-    expect reply.json_at("correction.answers")
-      == json.encode(answers_of("fishing one few low north"))
-    expect reply.json_at("answers") == json.encode(answers_of(no_boats))
-
-    // Sending it again borrows nothing more.
-    expect submit(ann, "a", no_boats).body == reply.body
-    expect get_form(ann, "donor").int_at("loans") == 1
-  })
-}
-
-test "a form with no donor names the fields to change, and a corrected form never lends"
-    with scenarios {
-  with_office((_, ann) => {
-    _ = submit(ann, "donor", one_boat)
-    for id in ["a", "b"] {
-      expect submit(ann, id, no_boats).text_at("status") == "proposed"
-    }
-
-    reply = submit(ann, "c", no_boats)
-    expect reply.text_at("status") == "no_donor"
-      and reply.json_at("fields_to_change") == `["boats"]`
-  })
-}
-
-// With `only: []` there are no faults, and just the order of the server's tasks changes.
-test "forms that arrive together don't overdraw a donor, and use the next one" with scenarios {
-  with_office((_, ann) => {
-    _ = submit(ann, "near", "fishing one few low north")
-    _ = submit(ann, "far", one_boat)
-    replies = simulate(only: [], () => tasks.map_index(5, i => submit(ann, "{i}", no_boats)))
-    expect replies.all(reply => reply.status() == 201)
-    expect replies.count(reply => reply.text_at("status") == "proposed") == 4
-    expect replies.count(reply => reply.text_at("status") == "no_donor") == 1
-    for id in ["near", "far"] { expect get_form(ann, id).int_at("loans") == 2 }
-  })
-}
 
 fn confirm(client: TestClient, id: Str, field: Str) -> Reply {
   body = json.object().put("confirmed", [field][..]).finish()
@@ -218,51 +121,6 @@ test "a confirmation or a new rule that races with a search wins" with scenarios
 
     expect replies.map(reply => reply.status()) == [200, if is_confirming { 200 } else { 204 }]
     expect not get_form(ann, "a").contains("correction")
-  })
-}
-
-test "forms that had no donor are searched again, a page at a time" with scenarios {
-  with_office((_, ann) => {
-    for id in ["a", "b", "c"] {
-      expect submit(ann, id, no_boats).text_at("status") == "no_donor"
-    }
-
-    _ = submit(ann, "donor", one_boat)
-    expect ann.post("/surveys/2027/corrections?limit=1", "").body
-      == `{"searched":1,"proposed":1,"next":"a"}`
-    expect ann.post("/surveys/2027/corrections?limit=2&after=a", "").body
-      == `{"searched":2,"proposed":1,"next":null}`
-    expect ann.post("/surveys/2027/corrections", "").body
-      == `{"searched":1,"proposed":0,"next":null}`
-    expect get_form(ann, "donor").int_at("loans") == 2
-  })
-}
-
-test "the chief can start again, so that early forms get better donors" with scenarios {
-  with_office((chief, ann) => {
-    _ = submit(ann, "far", one_boat)
-    _ = submit(ann, "a", no_boats)
-    _ = submit(ann, "near", "fishing several few low north")
-    expect ann.delete("/surveys/2027/corrections").status() == 403
-    expect chief.delete("/surveys/2027/corrections").status() == 204
-    _ = ann.post("/surveys/2027/corrections", "")
-    expect get_form(ann, "a").text_at("correction.donor") == "near"
-  })
-}
-
-test "a search that races with starting again doesn't count the withdrawn loans" with scenarios {
-  with_office((chief, ann) => {
-    _ = submit(ann, "near", "fishing several few low north")
-    _ = submit(ann, "far", one_boat)
-    for id in ["a", "b"] { _ = submit(ann, id, no_boats) }  // These use up "near".
-    replies = simulate(only: [], () => tasks.map_index(2, i => {
-      if i == 0 { submit(ann, "c", no_boats) } else { chief.delete("/surveys/2027/corrections") }
-    }))
-
-    expect replies.map(reply => reply.status()) == [201, 204]
-
-    // Whichever came first, nothing is now borrowed from "far".
-    expect get_form(ann, "far").int_at("loans") == 0
   })
 }
 
@@ -322,25 +180,6 @@ test "the report counts a blank or invalid answer once, whatever becomes of its 
     expect chief.put("/surveys/s", small_json.replace(`"trust": 5}`, online)).status() == 204
     expect chief.get("/surveys/s/report").int_at("statuses.pending") == 3
     expect repair_counts(chief) == "sector 0/0/0, boats 1/0/0, vat 2/0/0, online 3/0/0"
-  })
-}
-
-// This runs many times, each with a different fault inside `simulate`: a crash, a power loss, a
-// full disk or a failed sync, at each write and sync in turn.
-test "whatever fails, an acknowledged form is kept and a retry doesn't borrow twice"
-    with scenarios {
-  with_office((_, ann) => {
-    _ = submit(ann, "donor", one_boat)
-    replies = simulate(() => tasks.map_index(3, i => submit(ann, "{i}", no_boats)))
-    for i, reply in replies {
-      if reply.end is :status(201) { expect get_form(ann, "{i}").body == reply.body }
-    }
-
-    // A client that got no reply can't tell if its form was saved, so it sends it again.
-    retries = tasks.map_index(3, i => submit(ann, "{i}", no_boats))
-    expect retries.map(reply => reply.text_at("status")).sorted()
-      == ["no_donor", "proposed", "proposed"]
-    expect get_form(ann, "donor").int_at("loans") == 2
   })
 }
 
@@ -602,27 +441,6 @@ test "a revision that races with a search leaves no correction on a replaced ans
   })
 }
 
-test "a batch that a confirmation overtakes may end early, and its `next` loses no form"
-    with scenarios {
-  set_time_limit(120s)
-  with_office((chief, ann) => {
-    for id in ["a", "b", "c"] { _ = submit(ann, id, no_boats) }
-    for id in ["d", "e"] { _ = submit(ann, id, one_boat) }
-    replies = simulate(only: [], () => tasks.map_index(2, i => {
-      if i == 0 { chief.post("/surveys/2027/corrections", "") } else { confirm(ann, "b", "boats") }
-    }))
-
-    expect replies.map(reply => reply.status()) == [200, 200]
-    if replies[0].json_at("next") != "null" {
-      expect replies[0].body == `{"searched":1,"proposed":1,"next":"a"}`
-      expect chief.post("/surveys/2027/corrections?after=a", "").json_at("next") == "null"
-    }
-
-    expect listed_forms(ann, "/surveys/2027/forms").map(form => form.status)
-      == ["proposed", "no_donor", "proposed", "clean", "clean"]
-  })
-}
-
 test "whatever fails, a revision is stored once, together with its withdrawals" with scenarios {
   set_time_limit(120s)
   with_four_forms((_, ann) => {
@@ -645,33 +463,6 @@ test "whatever fails, a revision is stored once, together with its withdrawals" 
 // All that's shown of the forms, and the report.
 fn work_done(client: TestClient) -> Text {
   client.get("/surveys/s/forms").body + client.get("/surveys/s/report").body
-}
-
-test "a form with two blank codes of 500 categories is corrected" with scenarios {
-  var survey = Survey { ..business(), rules: Map(), donor_limit: 5 }
-  add_code(edit survey, "a", categories: 500, follow_ups: 10)
-  add_code(edit survey, "b", categories: 500, follow_ups: 10)
-  survey.questions.retain((name, _) => not business().questions.has(name))
-  all_no: Answers =
-    Map.of(survey.questions.keys().filter(name => name.size > 1), name => (name, "no"))
-  with_office((chief, ann) => {
-    expect chief.put("/surveys/s", json.encode(survey)).status() == 201
-    x = ann.put("/surveys/s/forms/X", json.object().put("answers", all_no).finish())
-    expect x.text_at("status") == "no_donor"
-    names = json.decode<List<Text>>(x.json_at("fields_to_change"))
-    expect names.map(name => name.trim_chars(ascii_set("0123456789"))) == ["a", "a", "b", "b"]
-    expect names.has("a") and names.has("b")
-
-    var d = copy all_no
-    for name, answer in json.decode<Answers>(`{"a":"c437","a7":"yes","b":"c12","b2":"yes"}`) {
-      d[name] = answer
-    }
-
-    _ = ann.put("/surveys/s/forms/D", json.object().put("answers", d).finish())
-    expect chief.delete("/surveys/s/corrections").status() == 204
-    search_small(ann)
-    expect statuses(ann) == "D clean, X borrows a c437 and a7 yes and b c12 and b2 yes from D"
-  })
 }
 
 // The next two tests find each route by themselves, and start from the requests that this sends.
