@@ -3,7 +3,7 @@
 import json { Json }
 import server/scenarios { Reply, TestClient, anonymous, as_user }
 import ../main { with_server }
-import ../plain_office { PlainForm }
+import ../plain_office { PlainForm, PlainReport }
 import ../samples { Sample, answers_of }
 
 pub fn try_log_in(name: Str) -> Reply {
@@ -124,6 +124,14 @@ pub fn Desk.statuses(self) -> Text {
       values = correction.changes.map((name, answer) => "{name} {answer}").join(" and ")
       "{form.id} borrows {values} from {correction.donor}"
     })
+    .join(", ")
+}
+
+// Sums up each question's `needed_repair`, `proposed` and `revised`, as in "boats 2/1/0".
+pub fn Desk.repair_counts(self) -> Text {
+  questions = json.decode<PlainReport>(@report().body).questions
+  questions
+    .map((name, count) => "{name} {count.needed_repair}/{count.proposed}/{count.revised}")
     .join(", ")
 }
 
