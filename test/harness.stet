@@ -106,3 +106,12 @@ pub fn throughout(answer: Str, sector: Str, boats: Str?) -> Text {
   if boats is some(given) { answers["boats"] = given }
   json.encode(Submission { answers })
 }
+
+// The form is in the survey "s", and has to borrow just these boats from this donor.
+pub fn check_borrows(api: web.Client, id: Str, boats: Str, donor: Str) {
+  correction = api.get_json<Form>("/surveys/s/forms/{id}").correction
+    else panic("an easy form wasn't corrected")
+  if correction.donor != donor or correction.changes != Map.of_pairs([("boats", Text(boats))]) {
+    panic("an easy form has the wrong correction")
+  }
+}

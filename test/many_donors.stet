@@ -4,21 +4,13 @@ import exec
 import json
 import tasks
 import web
-import ./harness { Form, large_rules, put, search_afresh, throughout }
+import ./harness { check_borrows, large_rules, put, search_afresh, throughout }
 
 fn add_shops(api: web.Client, first: Int, end: Int) {
   shop = throughout("yes", "retail", "none")
   _ = tasks.map_index(8, lane => {
     for n in first + lane..end by 8 { _ = put(api, "/surveys/s/forms/C{n.zero_pad(4)}", shop) }
   })
-}
-
-fn check_borrows(api: web.Client, id: Str, boats: Str, donor: Str) {
-  correction = api.get_json<Form>("/surveys/s/forms/{id}").correction
-    else panic("an easy form wasn't corrected")
-  if correction.donor != donor or correction.changes != Map.of_pairs([("boats", Text(boats))]) {
-    panic("an easy form has the wrong correction")
-  }
 }
 
 fn check_search(api: web.Client) {

@@ -1,6 +1,6 @@
 // Signing in, and adding and removing assistants.
 import json
-import server/scenarios { as_user }
+import server/scenarios { anonymous, as_user }
 import ../main { with_server }
 import ../samples { business_json }
 import ./office { hire, log_in, try_log_in }
@@ -32,6 +32,15 @@ test "a removed assistant is shut out, and the chief can't be removed" {
 
     chief_id = try_log_in("chief").text_at("id")
     expect chief.delete("/assistants/{chief_id}").status() == 404
+  })
+}
+
+test "logging out ends just that session, and the health check needs none" {
+  with_server(() => {
+    (first, second) = (log_in("chief"), log_in("chief"))
+    expect first.post("/logout", "").status() == 204
+    expect first.get("/surveys").status() == 401 and second.get("/surveys").status() == 200
+    expect anonymous().get("/healthz").status() == 200
   })
 }
 

@@ -81,6 +81,13 @@ test "forms that had no donor are searched again, a page at a time" {
   })
 }
 
+test "a batch has 1 to 500 forms" {
+  with_office(:small, (_, ann) => {
+    expect ann.search("?limit=500").status() == 200
+    for query in ["?limit=0", "?limit=501"] { expect ann.search(query).status() == 400 }
+  })
+}
+
 test "the chief can start again, so that early forms get better donors" {
   with_office(:business, (chief, ann) => {
     _ = ann.submit("far", one_boat)

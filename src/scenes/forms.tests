@@ -59,6 +59,15 @@ test "forms are listed a page at a time, and by status" {
   })
 }
 
+test "a page has 1 to 200 forms, and only a real status can be asked for" {
+  with_office(:small, (_, ann) => {
+    expect ann.forms("?limit=200").status() == 200
+    for query in ["?limit=0", "?limit=201", "?status=dirty"] {
+      expect ann.forms(query).status() == 400
+    }
+  })
+}
+
 // This runs many times, each with a different fault inside `simulate`: a crash, a power loss, a
 // full disk or a failed sync, at each write and sync in turn.
 test "whatever fails, an acknowledged form is kept and a retry doesn't borrow twice" {

@@ -1,11 +1,11 @@
 // Recording call-backs and keying slips.
 import json { Json }
 import tasks
-import server/scenarios { anonymous, kill, start, wait }
+import server/scenarios { Reply, anonymous, kill, start, wait }
 import ../checking { Answers }
 import ../revision { Revision }
 import ../samples { answers_of, small_json }
-import ./office { Desk, assistants_of, with_four_forms }
+import ./office { Desk, assistants_of, with_four_forms, with_office }
 
 with scenarios
 
@@ -132,6 +132,31 @@ test "a refused revision stores nothing, and a form has up to fifty" {
 
     expect ann.revise("F4", 51, "keying_slip", good).status() == 409
     expect ann.revise("F4", 50, "keying_slip", good).status() == 200
+  })
+}
+
+fn conflict_of(reply: Reply) -> Text {
+  expect reply.status() == 409
+  reply.text_at("error")
+}
+
+test "each conflict with a stored form has its own code" {
+  with_office(:small, (_, ann) => {
+    expect ann.submit("F", "fishing one no", confirmed: ["sector"]).status() == 201
+    expect conflict_of(ann.submit("F", "fishing one yes")) == "already_submitted"
+
+    vat = `{"vat":"yes"}`
+    expect conflict_of(ann.revise("F", 2, "keying_slip", vat)) == "wrong_revision"
+    slip = ann.revise("F", 1, "keying_slip", `{"sector":"retail"}`)
+    expect conflict_of(slip) == "confirmed" and slip.text_at("field") == "answers.sector"
+
+    for number in 1..=50 {
+      expect ann.revise("F", number, "keying_slip", vat).status() == 201
+    }
+
+    expect conflict_of(ann.revise("F", 51, "keying_slip", vat)) == "too_many_revisions"
+    resent = ann.submit("F", "fishing one no", confirmed: ["vat"])
+    expect conflict_of(resent) == "revised" and resent.text_at("field") == "confirmed.vat"
   })
 }
 

@@ -4,7 +4,7 @@ import tasks
 import server/scenarios { anonymous, kill, start }
 import ../main { with_server }
 import ../samples { answers_of, business, business_json, small_json, small_with }
-import ./office { Desk, log_in, no_boats, one_boat, with_four_forms, with_office }
+import ./office { Desk, log_in, no_boats, one_boat, staff, with_four_forms, with_office }
 
 with scenarios
 
@@ -21,6 +21,31 @@ test "the chief stores a survey, and it survives a crash" {
     expect chief.client.get("/surveys").body == `{"surveys":["2027"]}`
     expect anonymous().get("/surveys").status() == 401
     expect anonymous().get("/surveys/2027").status() == 401
+  })
+}
+
+test "a survey that isn't stored has no list, report, search or withdrawal" {
+  with_office(:small, (chief, _) => {
+    unknown = chief.on("t")
+    for reply in [unknown.forms(), unknown.report(), unknown.search(), unknown.withdraw_all()] {
+      expect reply.status() == 404
+    }
+  })
+}
+
+test "a rule with no `when` always applies, and is the same rule as it's shown" {
+  with_server(() => {
+    (chief, ann) = staff(:small)
+    always = `"rules": {"all pay vat": {"then": {"vat": ["yes"]}},`
+    expect chief.store(small_json.replace(`"rules": {`, always)).status() == 201
+    _ = ann.submit("D", "fishing one yes")
+    _ = ann.submit("F", "retail none no")
+    expect ann.statuses() == "D clean, F borrows vat yes from D"
+
+    shown = ann.survey().body
+    expect shown.contains(`"all pay vat":{"when":{},"then":{"vat":["yes"]}}`)
+    expect chief.store(shown).status() == 204
+    expect ann.statuses() == "D clean, F borrows vat yes from D"
   })
 }
 
@@ -84,6 +109,21 @@ test "a form can be sent again after its confirmed category is replaced" {
 
     reply = ann.confirm("a", ["island", "boats"])
     expect reply.status() == 200 and reply.json_at("confirmed") == `["island","boats"]`
+  })
+}
+
+test "respelling a confirmed category makes its form impossible, until it's put right" {
+  with_office(:small, (chief, ann) => {
+    _ = ann.submit("F", "fishing one yes", confirmed: ["vat"])
+    respelled = small_json.replace(`"yes"`, `"Yes"`)
+    expect chief.store(respelled).status() == 204
+    expect ann.statuses() == "F pending" and ann.form("F").json_at("invalid_fields") == `["vat"]`
+    expect ann.search().status() == 200 and ann.statuses() == "F impossible"
+
+    expect chief.store(small_json).status() == 204 and ann.statuses() == "F clean"
+    expect chief.store(respelled).status() == 204
+    expect ann.revise("F", 1, "call_back", `{"vat":"Yes"}`).status() == 201
+    expect ann.statuses() == "F clean"
   })
 }
 
