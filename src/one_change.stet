@@ -3,7 +3,8 @@
 // up.
 import bitset { BitSet }
 import ./model { Choice, Model }
-import ./search { Budget, is_changed, is_solution }
+import ./search { is_changed, is_solution }
+import ./steps { Meter }
 
 // Changing just this field would do, to any of these values.
 pub data Fix { field: Size, values: BitSet }
@@ -13,8 +14,7 @@ pub spec fn keeps_all_but(given: [Size?], choice: Choice, field: Int) -> Bool {
 }
 
 // Returns the least trusted of the fields whose change alone would do. The form mustn't be clean.
-// The steps count as spent, but the budget doesn't limit them.
-pub fn cheapest(model: Model, given: [Size?], options: [BitSet], edit budget: Budget) -> List<Fix> {
+pub fn cheapest(model: Model, given: [Size?], options: [BitSet], edit meter: Meter) -> List<Fix> {
   proved require given.size == model.fields.size and options.size == given.size
   claim every fix in result { fix.field < given.size }
   claim every choice: Choice {
@@ -38,7 +38,7 @@ pub fn cheapest(model: Model, given: [Size?], options: [BitSet], edit budget: Bu
       }
     }
 
-    values = values_that_fit(model, given, field, options[field], edit budget)
+    values = values_that_fit(model, given, field, options[field], edit meter)
     if not values.is_empty() { fixes.push(Fix { field, values }) }
   }
 
@@ -75,7 +75,7 @@ fn values_that_fit(
   given: [Size?],
   field: Size,
   take values: BitSet,
-  edit budget: Budget,
+  edit meter: Meter,
 ) -> BitSet {
   claim every choice: Choice {
     if choice.size == given.size
@@ -88,7 +88,7 @@ fn values_that_fit(
   }
 
   for conflict in model.conflicts {
-    budget.steps_spent += conflict.terms.size
+    meter.count(conflict.terms.size)
     if not conflict.terms.all(term => term.field == field or term.holds(given)) { continue }
     own = conflict.terms.first_where(term => term.field == field) else return BitSet.new()
     values.remove_all(own.values)

@@ -5,15 +5,12 @@
 // batch ends before that form. If it's the first, the search is done again.
 import error
 import server/http { Request, SignedIn }
-import ./repair { Finding, Repairer, steps_per_form }
-import ./search { Budget }
+import ./repair { Finding, Repairer }
 import ./state { database, Form, FormKey, State }
+import ./steps { Meter, steps_per_batch }
 import ./survey { Name, Survey }
 import ./checking
 import ./turns
-
-// A batch ends with the form that takes it past this.
-const steps_per_batch = 2 * steps_per_form
 
 // Which of a survey's forms to search. Those that are clean or have a correction are skipped.
 pub type Selection = one(Name) | page(after: Name?, limit: Int)
@@ -71,16 +68,14 @@ fn search_forms(
 ) -> Batch {
   survey = error.found(state.surveys.get(survey_id))
   waiting = waiting_forms(state, survey_id, survey.value, selection)
-  var forms = List<Searched>(), steps = 0
+  var forms = List<Searched>(), meter = Meter()
   if waiting.is_empty() { return Batch { survey_id, survey, forms, has_more: false } }
 
   var repairer = repairer_for(state, survey_id, survey.value)
   for (form_id, form) in waiting {
-    if steps >= max_steps or selection is :page(_, limit) and forms.size == limit { break }
-    var budget = Budget { steps_left: steps_per_form }
-    finding = repairer.repair(form.current(), form.confirmed, edit budget)
+    if meter.steps >= max_steps or selection is :page(_, limit) and forms.size == limit { break }
+    finding = repairer.repair(form.current(), form.confirmed, edit meter)
     forms.push(Searched { form_id, form, finding })
-    steps += budget.steps_spent
   }
 
   has_more = forms.size < waiting.size

@@ -5,22 +5,13 @@ import bitset { BitSet }
 import ./checking { Answers }
 import ./model { Choice, Model, are_questions_of, stands_for }
 import ./one_change { keeps_all_but }
-import ./search {
-  Budget, OutOfSteps, Repair, cost_of, cost_of_any_change, costs_in, is_among, is_changed,
-  is_solution,
-}
+import ./search { Repair, cost_of, cost_of_any_change, costs_in, is_among, is_changed, is_solution }
 import ./sieve { Sieve }
 import ./smallest {
   has_no_repair, has_one_field_repair, is_no_worse, is_repair, is_unbeaten, total_trust, trust_in,
 }
+import ./steps { Deadline, Meter, OutOfSteps, steps_for_donor, steps_for_fields }
 import ./survey { DonorLimit, Name, Survey }
-
-// This is about a second of work, or four under the largest rules.
-pub const steps_per_form = 100_000_000
-
-// Once a form's fields are known, it gets this much more to find a donor. It doesn't grow with the
-// donors or the rules, so that a request ends in time.
-const steps_for_donors = 5 * steps_per_form
 
 // Returns true if the search shows that no form at all could pass these rules.
 pub fn is_contradictory(survey: Survey) -> Bool {
@@ -28,7 +19,7 @@ pub fn is_contradictory(survey: Survey) -> Bool {
     every answers: Answers { not checking.passes(survey, answers) }
   }
 
-  var repairer = Repairer(survey), budget = Budget { steps_left: steps_per_form }
+  var repairer = Repairer(survey), meter = Meter()
   blank: Answers = Map()
   nothing_confirmed = Set<Name>()
   prove every answers: Answers {
@@ -37,7 +28,7 @@ pub fn is_contradictory(survey: Survey) -> Bool {
     }
   }
 
-  repairer.repair(blank, nothing_confirmed, edit budget) is :impossible
+  repairer.repair(blank, nothing_confirmed, edit meter) is :impossible
 }
 
 // `changes` has the new answer for each field that's changed, all from the form `donor`.
@@ -125,15 +116,17 @@ pub fn Repairer.repair(
   edit self,
   answers: Answers,
   confirmed: Set<Name>,
-  edit budget: Budget,
+  edit meter: Meter,
+  max_steps: Int = steps_for_fields,
 ) -> Finding {
   claim result.is_smallest(@survey, answers, confirmed)
 
-  // Whatever the budget, the rules and the donors, it never gives up on a single change.
+  // Whatever the limit, the rules and the donors, it never gives up on a single change.
   claim if result is :too_hard { not has_one_field_repair(@survey, answers, confirmed) }
 
-  if @find_one_change(answers, confirmed, edit budget) is some(finding) { return finding }
-  @find(answers, confirmed, edit budget) catch OutOfSteps(_) { :too_hard }
+  if @find_one_change(answers, confirmed, edit meter) is some(finding) { return finding }
+  deadline = meter.deadline_in(max_steps)
+  @find(answers, confirmed, edit meter, deadline) catch OutOfSteps(_) { :too_hard }
 }
 
 // Returns none if no single change would do.
@@ -141,7 +134,7 @@ fn Repairer.find_one_change(
   edit self,
   answers: Answers,
   confirmed: Set<Name>,
-  edit budget: Budget,
+  edit meter: Meter,
 ) -> Finding? {
   claim match result {
     some(finding) => finding is not :too_hard and finding.is_smallest(@survey, answers, confirmed)
@@ -151,7 +144,7 @@ fn Repairer.find_one_change(
   given = @model.values_of(answers)
   is_fixed = @model.fields.map(field => confirmed.has(field.name))
   any_value = options(given, is_fixed, field => @model.fields[field].all_values())
-  fixes = one_change.cheapest(@model, given, any_value, edit budget)
+  fixes = one_change.cheapest(@model, given, any_value, edit meter)
 
   // A repair of one field or none is among the solutions that were tried.
   prove every changed: List<Name> {
@@ -183,7 +176,8 @@ fn Repairer.find(
   edit self,
   answers: Answers,
   confirmed: Set<Name>,
-  edit budget: Budget,
+  edit meter: Meter,
+  deadline: Deadline,
 ) -> Finding {
   claim if succeeds { result.is_smallest(@survey, answers, confirmed) }
 
@@ -192,7 +186,7 @@ fn Repairer.find(
   any_value = options(given, is_fixed, field => @model.fields[field].all_values())
   spec all_options = any_value
   costs = costs_in(@model)
-  found = search.cheapest(@model.conflicts, costs, given, any_value, edit budget)
+  found = search.cheapest(@model.conflicts, costs, given, any_value, edit meter, deadline)
 
   // Every repair is among the solutions that were searched, so none costs less.
   prove every changed: List<Name> {
@@ -209,7 +203,7 @@ fn Repairer.find(
 
   // Several sets of fields may tie, and a donor may suit just one of them. So each donor gets a
   // search of its own, which has only that donor's values to choose from.
-  budget.steps_left += steps_for_donors
+  later = deadline.later_by(steps_for_donor)
   var sieve = Sieve()
   for rank, at in @donors_by_similarity(given) {
     edit donor = @donors[at]
@@ -217,12 +211,27 @@ fn Repairer.find(
 
     // The nearest usually fits, and the sieve would only slow that down.
     if rank > 0
-        and sieve.rules_out(@model, given, donor.values, borrowed, cheapest.cost, edit budget) {
+        and sieve.rules_out(
+          @model,
+          given,
+          donor.values,
+          borrowed,
+          cheapest.cost,
+          edit meter,
+          later,
+        ) {
       continue
     }
 
-    repair = search.cheapest(@model.conflicts, costs, given, borrowed, edit budget, cheapest.cost)
-      else continue
+    repair = search.cheapest(
+      @model.conflicts,
+      costs,
+      given,
+      borrowed,
+      edit meter,
+      later,
+      cheapest.cost,
+    ) else continue
 
     donor.loans += 1
     changes = @model.answers(repair.fields, donor.values)

@@ -11,8 +11,8 @@ fn repairer_with(donors: [Str], survey: Survey = business()) -> Repairer {
 
 // Returns the finding in a few words.
 fn Repairer.outcome(edit self, line: Str, confirmed: [Name] = [], steps: Int = 1_000_000) -> Text {
-  var budget = Budget { steps_left: steps }
-  match @repair(answers_of(line), Set.of(confirmed), edit budget) {
+  var meter = Meter()
+  match @repair(answers_of(line), Set.of(confirmed), edit meter, max_steps: steps) {
     :proposed(correction) => {
       changes = correction.changes.map((name, answer) => "{name}={answer}")
       "{changes.join(" ")} from {correction.donor}"
@@ -74,7 +74,7 @@ test "one wrong answer is repaired when 9,000 nearer forms have nothing to lend"
   survey = worlds.with_idle_rules(edit rng, business())
   shops = List.filled(9_000, "retail none few low north"[..])
   var repairer = repairer_with(shops + ["fishing one many high south"], survey)
-  expect repairer.outcome(no_boats, steps: steps_per_form) == "boats=one from d9000"
+  expect repairer.outcome(no_boats, steps: steps_for_fields) == "boats=one from d9000"
 }
 
 test "findings agree with trying every best set with every donor" (seed: u64) {
@@ -115,8 +115,8 @@ fn compare_findings(edit rng: random.Rng, survey: Survey, searched: Survey) {
       .filter(at => best.any(names => clean.has(with_values_of(answers, donors[at], names))))
       .min_by(at => (worlds.differences(survey, answers, donors[at]).size, loans[at], at))
 
-    var budget = Budget { steps_left: 1_000_000 }
-    finding = repairer.repair(answers, Set.of(confirmed), edit budget)
+    var meter = Meter()
+    finding = repairer.repair(answers, Set.of(confirmed), edit meter, max_steps: 1_000_000)
     if expected_donor is some(at) {
       :proposed(Correction { donor, changes }) = finding else panic("a donor was missed")
       expect donor == "{at}" and best.has(changes.keys())
@@ -176,14 +176,14 @@ test "as many clean forms as a survey holds change no finding, if they don't fit
     expected = :proposed(Correction { donor: "D", changes: Map.of(names, name => (name, "no")) })
   }
 
-  var budget = Budget { steps_left: steps_per_form }
-  expect repairer.repair(answers, Set(), edit budget) == expected
+  var meter = Meter()
+  expect repairer.repair(answers, Set(), edit meter) == expected
 }
 
 // Searches a copy, so that no loan is kept.
 fn Repairer.first_finding(self, answers: Answers, confirmed: Set<Name>) -> Finding {
-  var repairer = copy self, budget = Budget { steps_left: 1_000_000 }
-  repairer.repair(answers, confirmed, edit budget)
+  var repairer = copy self, meter = Meter()
+  repairer.repair(answers, confirmed, edit meter, max_steps: 1_000_000)
 }
 
 test "rules are contradictory just when no combination of answers passes them" (seed: u64) {

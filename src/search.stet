@@ -7,16 +7,7 @@ part search_proofs
 
 import bitset { BitSet }
 import ./model { Choice, Conflict, Model, Term, are_well_formed }
-
-// The problem is NP-hard, so a search is given a number of steps. Each is about one look at a term.
-pub data Budget { steps_left: Int, steps_spent: Int = 0 }
-pub data OutOfSteps {}
-
-pub fn Budget.spend(edit self, steps: Size) {
-  if steps > @steps_left { fail OutOfSteps {} }
-  @steps_left -= steps
-  @steps_spent += steps
-}
+import ./steps { Deadline, Meter }
 
 // This is more than the trust of all of a survey's questions together. So fewer fields always cost
 // less, and trust only decides among sets of the same size. `cheaper_is_no_worse` proves that.
@@ -60,7 +51,8 @@ pub fn cheapest(
   costs: [Int],
   given: [Size?],
   take options: List<BitSet>,
-  edit budget: Budget,
+  edit meter: Meter,
+  deadline: Deadline,
   max_cost: Int = Int.max_value(),
 ) -> Repair? {
   proved require are_well_formed(conflicts, costs.size) and every cost in costs { cost > 0 }
@@ -78,8 +70,8 @@ pub fn cheapest(
   }
 
   if options.any(values => values.is_empty()) { return none }
-  var search = Search { conflicts, given, costs, max_cost }
-  search.explore(options, List.filled_by(conflicts.size, at => Size(at)), edit budget)
+  var search = Search { conflicts, given, costs, deadline, max_cost }
+  search.explore(options, List.filled_by(conflicts.size, at => Size(at)), edit meter)
   search.best
 }
 
@@ -87,18 +79,14 @@ type Search {
   conflicts: [Conflict],
   given: [Size?],
   costs: [Int],
+  deadline: Deadline,
   max_cost: Int,  // of a repair that would be worth finding
   best: Repair? = none,
 }
 
 // Searches all the ways to choose from `options`. `live` is the conflicts that could still arise.
-// allow(may-not-terminate): each level settles a conflict, and spends some of the budget.
-fn Search.explore(
-  edit self,
-  take options: List<BitSet>,
-  take live: List<Size>,
-  edit budget: Budget,
-) {
+// allow(may-not-terminate): each level settles a conflict, and takes steps toward the deadline.
+fn Search.explore(edit self, take options: List<BitSet>, take live: List<Size>, edit meter: Meter) {
   proved require @suits(options)
   claim identical(@conflicts, old @conflicts)
     and identical(@given, old @given)
@@ -114,7 +102,7 @@ fn Search.explore(
     }
   }
 
-  if not @propagate(edit options, edit live, edit budget) { return }
+  if not @propagate(edit options, edit live, edit meter) { return }
 
   values = List.filled_by(options.size, field => @value_to_try(field, options[field]))
   changed = List
@@ -185,7 +173,7 @@ fn Search.explore(
     term = @conflicts[clash.conflict].terms[exit.term]
     var narrowed = copy options
     narrowed[term.field].remove_all(term.values)
-    @explore(narrowed, copy live, edit budget)
+    @explore(narrowed, copy live, edit meter)
 
     // That covered every way for this field to leave, so in the other branches it stays.
     options[term.field].retain_all(term.values)
@@ -198,7 +186,7 @@ fn Search.propagate(
   self,
   edit options: List<BitSet>,
   edit live: List<Size>,
-  edit budget: Budget,
+  edit meter: Meter,
 ) -> Bool {
   claim options.size == (old options).size
 
@@ -210,7 +198,7 @@ fn Search.propagate(
   }
 
   loop {
-    budget.spend(options.size)
+    meter.count_within(options.size, @deadline)
     var still_live = List<Size>(), has_narrowed = false
     for at in live {
       invariant every choice: Choice {
@@ -218,7 +206,7 @@ fn Search.propagate(
       }
 
       terms = @conflicts[at].terms
-      budget.spend(terms.size)
+      meter.count_within(terms.size, @deadline)
       if terms.any(term => not term.values.has_any(options[term.field])) { continue }
 
       first = terms.find_where(term => can_leave(term, options)) else return false

@@ -1,17 +1,18 @@
 import json
 import random
 import ./checking { Answers }
-import ./repair { steps_per_form }
 import ./samples { add_code, answers_of, business, business_json, yes_or_no }
+import ./steps { OutOfSteps, steps_for_fields }
 import ./survey { Categories, Name, Question, Rule, Survey }
 import ./worlds
 
 fn fields_to_change(survey: Survey, answers: Answers, steps: Int = 1_000_000) -> List<Name>? {
   coded = model.of(survey)
-  var budget = Budget { steps_left: steps }
+  var meter = Meter()
+  deadline = meter.deadline_in(steps)
   options = coded.fields.map(field => field.all_values())
-  repair =
-    try cheapest(coded.conflicts, costs_in(coded), coded.values_of(answers), options, edit budget)
+  given = coded.values_of(answers)
+  repair = try cheapest(coded.conflicts, costs_in(coded), given, options, edit meter, deadline)
   repair.fields.map(field => coded.fields[field].name)
 }
 
@@ -80,7 +81,7 @@ test "99 of the most trusted fields are changed sooner than 100 of the least tru
   }
 
   answers: Answers = Map.of(doubtful + trusted, name => (name, "yes"))
-  expect fields_to_change(survey, answers, steps: steps_per_form) == trusted
+  expect fields_to_change(survey, answers, steps: steps_for_fields) == trusted
 }
 
 test "one field that breaks many rules is found quickly, among many that are less trusted" {
@@ -126,7 +127,8 @@ test "blank codes are filled, however many categories share their follow-ups" (s
     best = codes + [Name("trades")]
   }
 
-  names = fields_to_change(survey, answers, steps: steps_per_form) else panic("it can be repaired")
+  names =
+    fields_to_change(survey, answers, steps: steps_for_fields) else panic("it can be repaired")
   expect worlds.weight(survey, names) == worlds.weight(survey, best)
 }
 
@@ -148,6 +150,7 @@ test "a blank code is filled when each category has several follow-ups" (seed: u
   }
 
   best = survey.rules.map((_, rule) => worlds.weight(survey, rule.then.keys() + [Name("a")])).min()
-  names = fields_to_change(survey, answers, steps: steps_per_form) else panic("it can be repaired")
+  names =
+    fields_to_change(survey, answers, steps: steps_for_fields) else panic("it can be repaired")
   expect best == worlds.weight(survey, names)
 }
