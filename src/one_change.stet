@@ -3,11 +3,15 @@
 // up.
 import bitset { BitSet }
 import ./model { Choice, Model }
-import ./search { is_changed, is_solution }
+import ./search { Repair, cost_of_any_change, is_changed, is_solution }
 import ./steps { Meter }
 
 // Changing just this field would do, to any of these values.
 pub data Fix { field: Size, values: BitSet }
+
+pub fn Fix.repair(self, model: Model) -> Repair {
+  Repair { fields: [@field], cost: cost_of_any_change + model.fields[@field].trust }
+}
 
 pub spec fn keeps_all_but(given: [Size?], choice: Choice, field: Int) -> Bool {
   every other in 0..given.size { other == field or not is_changed(given, choice, other) }

@@ -4,7 +4,7 @@ part repair_proofs
 import bitset { BitSet }
 import ./checking { Answers }
 import ./model { Choice, Model, are_questions_of, stands_for }
-import ./one_change { keeps_all_but }
+import ./one_change { Fix, keeps_all_but }
 import ./search { Repair, cost_of, cost_of_any_change, costs_in, is_among, is_changed, is_solution }
 import ./sieve { Sieve }
 import ./smallest {
@@ -124,133 +124,191 @@ pub fn Repairer.repair(
   // Whatever the limit, the rules and the donors, it never gives up on a single change.
   claim if result is :too_hard { not has_one_field_repair(@survey, answers, confirmed) }
 
-  if @find_one_change(answers, confirmed, edit meter) is some(finding) { return finding }
+  form = CodedForm(@model, answers, confirmed)
   deadline = meter.deadline_in(max_steps)
-  @find(answers, confirmed, edit meter, deadline) catch OutOfSteps(_) { :too_hard }
-}
+  found = @choose_fields(form, edit meter, deadline) catch OutOfSteps(_) { return :too_hard }
+  cheapest = found else return :impossible
 
-// Returns none if no single change would do.
-fn Repairer.find_one_change(
-  edit self,
-  answers: Answers,
-  confirmed: Set<Name>,
-  edit meter: Meter,
-) -> Finding? {
-  claim match result {
-    some(finding) => finding is not :too_hard and finding.is_smallest(@survey, answers, confirmed)
-    none => not has_one_field_repair(@survey, answers, confirmed)
+  later = deadline.later_by(steps_for_donor)
+  chosen = @choose_donor(form, cheapest, edit meter, later) catch OutOfSteps(_) { return :too_hard }
+  loan = chosen else {
+    names = cheapest.repair.fields.map(field => @model.fields[field].name)
+    proof cheapest_is_unbeaten(@survey, @model, answers, confirmed, cheapest.repair, names)
+    return :no_donor(names)
   }
 
-  given = @model.values_of(answers)
-  is_fixed = @model.fields.map(field => confirmed.has(field.name))
-  any_value = options(given, is_fixed, field => @model.fields[field].all_values())
-  fixes = one_change.cheapest(@model, given, any_value, edit meter)
+  edit donor = @donors[loan.donor]
+  donor.loans += 1
+  changes = @model.answers(loan.repair.fields, donor.values)
+  proof cheapest_is_unbeaten(@survey, @model, answers, confirmed, loan.repair, changes.keys())
+  :proposed(Correction { donor: donor.id, changes })
+}
+
+// A form in the model's numbers. A field is fixed if it's confirmed.
+type CodedForm {
+  given: List<Size?>,
+  is_fixed: List<Bool>,
+  answers: ProofOnly<Answers>,
+  confirmed: ProofOnly<Set<Name>>,
+}
+
+fn CodedForm.new(model: Model, answers: Answers, confirmed: Set<Name>) -> CodedForm {
+  claim result.suits(model)
+  claim identical(result.answers, answers) and identical(result.confirmed, confirmed)
+
+  CodedForm {
+    given: model.values_of(answers),
+    is_fixed: model.fields.map(field => confirmed.has(field.name)),
+    answers: proof_only(answers),
+    confirmed: proof_only(confirmed),
+  }
+}
+
+// Each field may keep its given value. Unless it's fixed, it may also take one of its `others`.
+fn CodedForm.options(self, others: fn(Size) -> BitSet) -> List<BitSet> {
+  List.filled_by(@given.size, field => {
+    var values = if @is_fixed[field] { BitSet.new() } else { others(field) }
+    if @given[field] is some(value) { values.add(value) }
+    values
+  })
+}
+
+// The least that would put a form right. Other sets of fields may tie with `repair`, and a donor
+// may suit just one of them. If one change would do, `fixes` has all that tie, and otherwise it's
+// empty.
+data Cheapest { repair: Repair, fixes: List<Fix> }
+
+// Returns none if nothing would put the form right.
+fn Repairer.choose_fields(
+  self,
+  form: CodedForm,
+  edit meter: Meter,
+  deadline: Deadline,
+) -> Cheapest? {
+  proved require form.suits(@model)
+  claim if succeeds {
+    match result {
+      some(cheapest) => cheapest.suits(@model)
+        and costs_at_least(@survey, form.answers, form.confirmed, cheapest.repair.cost)
+      none => has_no_repair(@survey, form.answers, form.confirmed)
+    }
+  }
+
+  claim if has_one_field_repair(@survey, form.answers, form.confirmed) {
+    succeeds and result is some(cheapest) and not cheapest.fixes.is_empty()
+  }
+
+  any_value = form.options(field => @model.fields[field].all_values())
+  spec all_options = any_value
+  fixes = one_change.cheapest(@model, form.given, any_value, edit meter)
 
   // A repair of one field or none is among the solutions that were tried.
   prove every changed: List<Name> {
     every corrected: Answers {
-      if is_repair(@survey, answers, confirmed, changed, corrected) and changed.size <= 1 {
+      if is_repair(@survey, form.answers, form.confirmed, changed, corrected)
+          and changed.size <= 1 {
         changed.size == 1 and not fixes.is_empty() and every fix in fixes {
           @model.fields[fix.field].trust <= trust_in(@survey, changed[0])
         }
       }
     }
   } by {
-    repair_is_solution(@survey, @model, answers, confirmed, given, any_value, changed, corrected)
-    short_repair_keeps_the_rest(@survey, @model, answers, confirmed, given, changed, corrected)
+    repair_is_solution(@survey, @model, form, any_value, changed, corrected)
+    short_repair_keeps_the_rest(@survey, @model, form, changed, corrected)
   }
 
-  first = try fixes.first()
-  for at in @donors_by_similarity(given) {
-    edit donor = @donors[at]
-    fix = fixes.first_where(each => each.values.has(donor.values[each.field])) else continue
-    donor.loans += 1
-    changes = @model.answers([fix.field], donor.values)
-    return :proposed(Correction { donor: donor.id, changes })
+  if fixes.first() is some(first) {
+    prove every changed: List<Name> {
+      total_price(@survey, changed) >= cost_of_any_change * changed.size
+        and if changed.size == 1 { total_price(@survey, changed) == price(@survey, changed[0]) }
+    } by {
+      price_is_count_and_trust(@survey, changed)
+    }
+
+    return Cheapest { repair: first.repair(@model), fixes }
   }
 
-  :no_donor([@model.fields[first.field].name])
-}
-
-fn Repairer.find(
-  edit self,
-  answers: Answers,
-  confirmed: Set<Name>,
-  edit meter: Meter,
-  deadline: Deadline,
-) -> Finding {
-  claim if succeeds { result.is_smallest(@survey, answers, confirmed) }
-
-  given = @model.values_of(answers)
-  is_fixed = @model.fields.map(field => confirmed.has(field.name))
-  any_value = options(given, is_fixed, field => @model.fields[field].all_values())
-  spec all_options = any_value
-  costs = costs_in(@model)
-  found = search.cheapest(@model.conflicts, costs, given, any_value, edit meter, deadline)
+  found =
+    search.cheapest(@model.conflicts, costs_in(@model), form.given, any_value, edit meter, deadline)
 
   // Every repair is among the solutions that were searched, so none costs less.
   prove every changed: List<Name> {
     every corrected: Answers {
-      if is_repair(@survey, answers, confirmed, changed, corrected) {
+      if is_repair(@survey, form.answers, form.confirmed, changed, corrected) {
         found is some(repair) and repair.cost <= total_price(@survey, changed)
       }
     }
   } by {
-    repair_is_solution(@survey, @model, answers, confirmed, given, all_options, changed, corrected)
+    repair_is_solution(@survey, @model, form, all_options, changed, corrected)
   }
 
-  cheapest = found else return :impossible
+  Cheapest { repair: try found, fixes: [] }
+}
 
-  // Several sets of fields may tie, and a donor may suit just one of them. So each donor gets a
-  // search of its own, which has only that donor's values to choose from.
-  later = deadline.later_by(steps_for_donor)
+// The donor at this position has values that fit the repair's fields.
+data Loan { donor: Size, repair: Repair }
+
+// Returns the most similar donor whose values fit a smallest set of fields, if there is one.
+fn Repairer.choose_donor(
+  self,
+  form: CodedForm,
+  cheapest: Cheapest,
+  edit meter: Meter,
+  deadline: Deadline,
+) -> Loan? {
+  proved require form.suits(@model) and cheapest.suits(@model)
+  claim succeeds or cheapest.fixes.is_empty()
+  claim if succeeds and result is some(loan) { loan.is_within(@model, cheapest.repair.cost) }
+
+  if cheapest.fixes.is_empty() {
+    @donor_for_cost(form, cheapest.repair.cost, edit meter, deadline)
+  } else {
+    @donor_for_fixes(form, cheapest)
+  }
+}
+
+fn Repairer.donor_for_fixes(self, form: CodedForm, cheapest: Cheapest) -> Loan? {
+  proved require cheapest.suits(@model)
+  claim if result is some(loan) { loan.is_within(@model, cheapest.repair.cost) }
+
+  for donor in @donors_by_similarity(form.given) {
+    values = @donors[donor].values
+    fix = cheapest.fixes.first_where(each => each.values.has(values[each.field])) else continue
+    return Loan { donor, repair: fix.repair(@model) }
+  }
+
+  none
+}
+
+// Each donor gets a search of its own, which has only that donor's values to choose from.
+fn Repairer.donor_for_cost(
+  self,
+  form: CodedForm,
+  cost: Int,
+  edit meter: Meter,
+  deadline: Deadline,
+) -> Loan? {
+  proved require form.suits(@model)
+  claim if succeeds and result is some(loan) { loan.is_within(@model, cost) }
+
+  given = form.given
+  costs = costs_in(@model)
   var sieve = Sieve()
-  for rank, at in @donors_by_similarity(given) {
-    edit donor = @donors[at]
-    borrowed = options(given, is_fixed, field => BitSet.of([donor.values[field]]))
+  for rank, donor in @donors_by_similarity(given) {
+    values = @donors[donor].values
+    borrowed = form.options(field => BitSet.of([values[field]]))
 
     // The nearest usually fits, and the sieve would only slow that down.
-    if rank > 0
-        and sieve.rules_out(
-          @model,
-          given,
-          donor.values,
-          borrowed,
-          cheapest.cost,
-          edit meter,
-          later,
-        ) {
+    if rank > 0 and sieve.rules_out(@model, given, values, borrowed, cost, edit meter, deadline) {
       continue
     }
 
-    repair = search.cheapest(
-      @model.conflicts,
-      costs,
-      given,
-      borrowed,
-      edit meter,
-      later,
-      cheapest.cost,
-    ) else continue
-
-    donor.loans += 1
-    changes = @model.answers(repair.fields, donor.values)
-    proof cheapest_is_unbeaten(@survey, @model, answers, confirmed, repair, changes.keys())
-    return :proposed(Correction { donor: donor.id, changes })
+    repair = search.cheapest(@model.conflicts, costs, given, borrowed, edit meter, deadline, cost)
+      else continue
+    return Loan { donor, repair }
   }
 
-  names = cheapest.fields.map(field => @model.fields[field].name)
-  proof cheapest_is_unbeaten(@survey, @model, answers, confirmed, cheapest, names)
-  :no_donor(names)
-}
-
-// Each field may keep its given value. Unless it's fixed, it may also take one of its `others`.
-fn options(given: [Size?], is_fixed: [Bool], others: fn(Size) -> BitSet) -> List<BitSet> {
-  List.filled_by(given.size, field => {
-    var values = if is_fixed[field] { BitSet.new() } else { others(field) }
-    if given[field] is some(value) { values.add(value) }
-    values
-  })
+  none
 }
 
 // Returns the donors that may still lend, those with the most answers in common first. Ties go to

@@ -54,18 +54,31 @@ proof fn cost_is_within_price(
   }
 }
 
+// Its numbers stand for its answers and its confirmations.
+spec fn CodedForm.suits(self, model: Model) -> Bool {
+  @given.size == model.fields.size
+    and @is_fixed.size == @given.size
+    and every at in 0..@given.size {
+      @given[at] == model.fields[at].value_in(@answers)
+        and @is_fixed[at] == @confirmed.has(model.fields[at].name)
+    }
+}
+
+spec fn Cheapest.suits(self, model: Model) -> Bool {
+  @repair.is_priced_by(costs_in(model)) and every fix in @fixes {
+    fix.field < model.fields.size and costs_in(model)[fix.field] <= @repair.cost
+  }
+}
+
+spec fn Loan.is_within(self, model: Model, cost: Int) -> Bool {
+  @repair.is_priced_by(costs_in(model)) and @repair.cost <= cost
+}
+
 // Each field may keep its given value, and may take any other unless it's confirmed.
-spec fn are_all_options(
-  model: Model,
-  answers: Answers,
-  confirmed: Set<Name>,
-  given: [Size?],
-  options: [BitSet],
-) -> Bool {
-  given.size == model.fields.size and options.size == given.size and every at in 0..given.size {
-    given[at] == model.fields[at].value_in(answers)
-      and (if given[at] is some(value) { options[at].has(value) })
-      and (confirmed.has(model.fields[at].name)
+spec fn are_all_options(model: Model, form: CodedForm, options: [BitSet]) -> Bool {
+  form.suits(model) and options.size == form.given.size and every at in 0..options.size {
+    (if form.given[at] is some(value) { options[at].has(value) })
+      and (form.is_fixed[at]
         or every value in 0..model.fields[at].values.size { options[at].has(value) })
   }
 }
@@ -73,26 +86,24 @@ spec fn are_all_options(
 proof fn repair_is_solution(
   survey: Survey,
   model: Model,
-  answers: Answers,
-  confirmed: Set<Name>,
-  given: [Size?],
+  form: CodedForm,
   options: [BitSet],
   changed: List<Name>,
   corrected: Answers,
 ) {
-  require model.describes(survey), are_all_options(model, answers, confirmed, given, options)
-  require is_repair(survey, answers, confirmed, changed, corrected)
+  require model.describes(survey), are_all_options(model, form, options)
+  require is_repair(survey, form.answers, form.confirmed, changed, corrected)
   claim is_solution(model.conflicts, options, choice_for(model, corrected))
-  claim cost_of(costs_in(model), given, choice_for(model, corrected))
+  claim cost_of(costs_in(model), form.given, choice_for(model, corrected))
     <= total_price(survey, changed)
-  claim cost_of(costs_in(model), given, choice_for(model, corrected)) <= Int.max_value()
+  claim cost_of(costs_in(model), form.given, choice_for(model, corrected)) <= Int.max_value()
 
   choice = choice_for(model, corrected)
   prove every at in 0..model.fields.size {
     model.fields[at].value_in(corrected) is some(value) and value < model.fields[at].values.size
   }
 
-  cost_is_within_price(survey, model, given, choice, changed, model.fields.size)
+  cost_is_within_price(survey, model, form.given, choice, changed, model.fields.size)
 }
 
 // It's -1 if none of the fields has one of these names.
@@ -103,19 +114,16 @@ spec fn first_field_in(model: Model, names: [Name]) -> Int {
 proof fn short_repair_keeps_the_rest(
   survey: Survey,
   model: Model,
-  answers: Answers,
-  confirmed: Set<Name>,
-  given: [Size?],
+  form: CodedForm,
   changed: List<Name>,
   corrected: Answers,
 ) {
-  require are_questions_of(model.fields, survey), given.size == model.fields.size
-  require every at in 0..given.size { given[at] == model.fields[at].value_in(answers) }
-  require is_repair(survey, answers, confirmed, changed, corrected), changed.size <= 1
-  claim keeps_all_but(given, choice_for(model, corrected), first_field_in(model, changed))
+  require are_questions_of(model.fields, survey), form.suits(model)
+  require is_repair(survey, form.answers, form.confirmed, changed, corrected), changed.size <= 1
+  claim keeps_all_but(form.given, choice_for(model, corrected), first_field_in(model, changed))
 
-  prove every at in 0..given.size { model.fields[at].value_in(corrected) is not none }
-  prove every at in 0..given.size {
+  prove every at in 0..model.fields.size { model.fields[at].value_in(corrected) is not none }
+  prove every at in 0..model.fields.size {
     at == first_field_in(model, changed) or not changed.has(model.fields[at].name)
   }
 }
