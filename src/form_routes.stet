@@ -4,9 +4,10 @@ import json { Json }
 import server/http { Request, Response, SignedIn }
 import server/verbs { Verbs }
 import ./checking { Answers }
+import ./form { Form, FormKey }
 import ./form_view { FormView, Status }
 import ./proposals
-import ./state { database, Form, FormKey, State }
+import ./state { database, State }
 import ./survey { Name, Survey }
 
 pub fn add_routes(edit router: http.Router<Text>) {

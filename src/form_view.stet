@@ -1,9 +1,10 @@
 // What the routes show of a form.
 import json { Json }
 import ./checking { Answers }
+import ./form { Form, FormKey }
 import ./repair { Finding }
 import ./revision { Revisions }
-import ./state { Form, FormKey, State }
+import ./state { State }
 import ./survey { Name, Survey }
 
 // The last four are the search's findings.
@@ -21,8 +22,8 @@ pub data CorrectionView { donor: Name, changes: Answers, answers: Answers }
 pub data FormView {
   id: Name,
   answers: Answers,
-  current_answers: Answers?,  // for a revised form
-  revisions: Revisions?,      // for a revised form
+  current_answers: Answers?,  // if it has any revisions
+  revisions: Revisions?,      // if it has any revisions
   confirmed: Set<Name>,
   status: Status,
   invalid_fields: List<Name>,
@@ -57,12 +58,12 @@ pub fn of(state: State, key: FormKey) -> FormView? {
   form = try state.forms.get(key)
   finding = state.findings.get(key)
   status = status_of(survey.value, form, finding)
-  is_revised = not form.revisions.is_empty()
+  has_revisions = not form.revisions.is_empty()
   FormView {
     id: key.1,
     answers: form.answers,
-    current_answers: if is_revised { some(form.current()) } else { none },
-    revisions: if is_revised { some(form.revisions) } else { none },
+    current_answers: if has_revisions { some(form.current()) } else { none },
+    revisions: if has_revisions { some(form.revisions) } else { none },
     confirmed: form.confirmed,
     status,
     invalid_fields: checking.invalid_fields(survey.value, form.current()),

@@ -4,8 +4,9 @@ import server/rules
 import server/saved_state { Tx }
 import server/store
 import ./checking { Answers }
+import ./form { FormKey }
 import ./repair { Correction }
-import ./state { Findings, FormKey }
+import ./state { Findings }
 import ./survey { Name, Survey }
 
 data Form { answers: Answers, confirmed: Set<Name> = Set() }

@@ -57,12 +57,6 @@ pub spec fn State.keeps_promises(self) -> Bool {
     }
 }
 
-spec fn Form.follows_revisions(self) -> Bool {
-  every name: Name {
-    @current().get(name) == answer_after(@answers, @revisions, name)
-  }
-}
-
 // This counts the rows themselves, so it doesn't rest on the index that the code asks. The store
 // counts up to 1 << 50, which is far more than a survey has forms.
 pub spec fn borrowers(findings: Findings, donor: FormKey) -> Int {
@@ -122,19 +116,6 @@ spec fn State.keeps_forms_of(self, earlier: State) -> Bool {
   }
 }
 
-spec fn Form.keeps_revisions_of(self, earlier: Form) -> Bool {
-  earlier.revisions.size <= @revisions.size
-    and every at in 0..earlier.revisions.size { identical(@revisions[at], earlier.revisions[at]) }
-}
-
-// The form has gained just this revision, and the confirmations that come with it.
-pub spec fn Form.is_after(self, earlier: Form, revision: Revision) -> Bool {
-  identical(@revisions, earlier.revisions + [Frozen.of(revision)]) and every name: Name {
-    @current().get(name) == revision.answer_to(name, earlier.current().get(name))
-      and @confirmed.has(name) == (earlier.confirmed.has(name) or revision.is_call_back_on(name))
-  }
-}
-
 // The form's correction borrows from `donor`, but couldn't if that had these answers.
 spec fn State.is_spoiled(
   self,
@@ -147,13 +128,6 @@ spec fn State.is_spoiled(
     and @findings.row(key) is some(:proposed(correction))
     and correction.donor == donor.1
     and not is_borrowed(survey, answers, correction)
-}
-
-// It's a call-back, or it changes no confirmed answer.
-pub spec fn Form.may_take(self, revision: Revision) -> Bool {
-  revision.reason is :call_back or every name, answer in revision.answers {
-    if @confirmed.has(name) { @current().get(name) == answer }
-  }
 }
 
 // Putting this form in place of the stored one would break no promise.

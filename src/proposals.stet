@@ -5,11 +5,12 @@
 // batch ends before that form. If it's the first, the search is done again.
 import error
 import server/http { Request, SignedIn }
+import ./checking
+import ./form { Form, FormKey }
 import ./repair { Finding, Repairer }
-import ./state { database, Form, FormKey, State }
+import ./state { database, State }
 import ./steps { Meter, steps_per_batch }
 import ./survey { Name, Survey }
-import ./checking
 import ./turns
 
 // Which of a survey's forms to search. Those that are clean or have a correction are skipped.
@@ -160,6 +161,6 @@ fn save(edit state: State, batch: Batch) -> Size {
 fn is_spoiled(state: State, batch: Batch, finding: Finding) -> Bool {
   :proposed(correction) = finding else return false
   donor = state.forms.get((batch.survey_id, correction.donor)) else panic("no form is removed")
-  answers = donor.revised else return false
+  answers = donor.latest_answers else return false
   not (correction.has_values_of(answers) and checking.is_clean(batch.survey.value, answers))
 }

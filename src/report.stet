@@ -4,8 +4,9 @@ import json { Json }
 import server/http { Request, SignedIn }
 import server/verbs { Verbs }
 import ./checking
+import ./form { Form, FormKey }
 import ./form_view { Status }
-import ./state { database, Form, FormKey, State }
+import ./state { database, State }
 import ./survey { Name, Question }
 
 pub fn add_routes(edit router: http.Router<Text>) {
@@ -53,7 +54,7 @@ fn report_on(state: State, survey_id: Name) -> Report {
     finding = state.findings.get(key)
     status = form_view.status_of(survey.value, form, finding)
     statuses.increment(status.name)
-    if status is :clean and form.revised is none { continue }
+    if status is :clean and form.latest_answers is none { continue }
     var needy = Set.of(checking.invalid_fields(survey.value, form.current()))
     if finding?.fields_to_change() is some(chosen) { needy.extend(chosen) }
     count_form(edit questions, form, needy, status is :proposed)

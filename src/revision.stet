@@ -31,12 +31,12 @@ pub type Revisions = List<Frozen<Revision>>
 pub fn Revision.applied_to(self, answers: Answers) -> Answers {
   claim every name: Name { result.get(name) == @answer_to(name, answers.get(name)) }
 
-  var revised = answers.filter((name, _) => @answers.get(name) is not some(none))
+  var applied = answers.filter((name, _) => @answers.get(name) is not some(none))
   for name, answer in @answers {
-    if answer is some(given) { revised[name] = given }
+    if answer is some(given) { applied[name] = given }
   }
 
-  revised
+  applied
 }
 
 pub spec fn Revision.answer_to(self, name: Name, earlier: Answer?) -> Answer? {

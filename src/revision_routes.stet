@@ -4,11 +4,12 @@ import format { Flat }
 import json { Json }
 import server/http { Request, Response, SignedIn }
 import server/verbs { Verbs }
+import ./form { Form, FormKey }
 import ./form_routes { check_questions, view_of }
 import ./form_view { FormView }
 import ./proposals
 import ./revision { NewAnswers, Reason, Revision, RevisionNumber }
-import ./state { database, Form, FormKey, State }
+import ./state { database, State }
 import ./survey { Name, Survey }
 
 pub fn add_routes(edit router: http.Router<Text>) {
@@ -18,7 +19,7 @@ pub fn add_routes(edit router: http.Router<Text>) {
 data SentRevision is Json { reason: Reason, answers: NewAnswers }
 
 // `withdrawn` is the other forms whose corrections this request withdrew.
-data Revised is Json { form: Flat<FormView>, withdrawn: List<Name> }
+data RevisionReply is Json { form: Flat<FormView>, withdrawn: List<Name> }
 
 type Outcome = stored(withdrawn: List<Name>) | repeated
 
@@ -41,8 +42,8 @@ fn revise(
   proposals.propose_one(request, caller, key)
   form = Flat(view_of(survey_id, form_id))
   match outcome {
-    :stored(withdrawn) => http.json_of(201, Revised { form, withdrawn })
-    :repeated => http.json_of(200, Revised { form, withdrawn: [] })
+    :stored(withdrawn) => http.json_of(201, RevisionReply { form, withdrawn })
+    :repeated => http.json_of(200, RevisionReply { form, withdrawn: [] })
   }
 }
 

@@ -5,8 +5,9 @@ part promises
 import server/saved_state { Tx }
 import server/store
 import ./checking { Answers }
+import ./form { Form, FormKey }
 import ./repair { Correction, Finding }
-import ./revision { Revision, Revisions, answer_after }
+import ./revision { Revision }
 import ./survey { DonorLimit, Name, Survey }
 
 pub const assistant_role = 0
@@ -14,66 +15,6 @@ pub const chief_role = 1
 
 // Withdrawing a survey's corrections is one change, and this keeps it short.
 const max_forms_per_survey = 10_000
-
-// The survey's id, and then the form's.
-pub type FormKey = (Name, Name)
-
-pub data Form {
-  answers: Answers,              // as they were submitted
-  confirmed: Set<Name> = Set(),  // the fields whose answers the respondent has confirmed
-  revisions: Revisions = [],
-  // The current answers, once a revision has changed one. Every search reads every form's, so
-  // they're kept and not worked out.
-  revised: Answers? = none,
-}
-
-// The original answers with the revisions applied. Checks, searches and corrections go by these.
-pub fn Form.current(self) -> read Answers {
-  if @revised is some(answers) { answers } else { @answers }
-}
-
-// Whether the current answer differs from the original.
-pub fn Form.is_revised(self, name: Name) -> Bool {
-  @revised is some(answers) and answers.get(name) != @answers.get(name)
-}
-
-// Returns true if it changes an answer. `State.confirm` does a call-back's confirming.
-fn Form.add_revision(edit self, take revision: Revision) -> Bool {
-  claim identical(@answers, old @answers) and identical(@confirmed, old @confirmed)
-  claim identical(@revisions, old @revisions + [Frozen.of(old revision)])
-  claim every name: Name {
-    @current().get(name) == (old revision).answer_to(name, (old self).current().get(name))
-  }
-
-  claim result or identical(@revised, old @revised)
-  claim if (old self).follows_revisions() { @follows_revisions() }
-
-  answers = revision.applied_to(@current())
-  is_changed = answers != @current()
-  if is_changed { @revised = answers }
-  @revisions.push(Frozen.of(revision))
-  is_changed
-}
-
-// Whether it has all of the earlier revisions, and just what the later ones make of the answers.
-fn Form.is_revision_of(self, earlier: Form) -> Bool {
-  if @revisions.first_items(earlier.revisions.size) != earlier.revisions[..] { return false }
-  var answers = copy earlier.current()
-  for at in earlier.revisions.size..@revisions.size {
-    if @revisions[at].number != at + 1 { return false }
-    answers = @revisions[at].applied_to(answers)
-  }
-
-  answers == @current()
-}
-
-// Whether it has each answer that was confirmed earlier, unless a call-back has replaced it since.
-fn Form.respects_confirmed(self, earlier: Form) -> Bool {
-  earlier.confirmed.all(name => {
-    @current().get(name) == earlier.current().get(name)
-      or @revisions.any(it => it.number > earlier.revisions.size and it.confirms(name))
-  })
-}
 
 pub data FindingIndexes { donor: store.Index<FormKey> }
 
@@ -402,13 +343,13 @@ pub fn State.revise(edit self, key: FormKey, take revision: Revision) -> List<Na
       )
   }
 
-  @put_revised(key, form)
+  @replace_form(key, form)
   @confirm(key, confirmed)
   ids
 }
 
 // Whatever rested on the answers that it replaces has to have been withdrawn.
-fn State.put_revised(edit self, key: FormKey, take form: Form) {
+fn State.replace_form(edit self, key: FormKey, take form: Form) {
   claim identical(@findings, old @findings) and identical(@surveys, old @surveys)
   claim identical(@forms.row(key), some(old form)) and @forms.differs_only_at(old @forms, key)
   claim if (old self).keeps_promises() and (old self).has_room_for(key, old form) {
@@ -480,7 +421,7 @@ pub State is saved_state.Stored {
 
     revisions_are_applied = forms.all_changes(before.forms, (_, old_form, new_form) => {
       form = new_form else return true
-      form.is_revision_of(old_form else Form { ..form, revisions: [], revised: none })
+      form.is_revision_of(old_form else Form { ..form, revisions: [], latest_answers: none })
     })
 
     tx.guard_rule("revisions are kept, and give the current answers", revisions_are_applied)
@@ -520,7 +461,7 @@ pub State is saved_state.Stored {
     tx.guard_rule("a correction passes every rule, with a clean form's answers", are_sound)
 
     are_current = forms.all_changes(before.forms, (key, old_form, new_form) => {
-      old_form?.revised == new_form?.revised or after.supports_corrections(key)
+      old_form?.latest_answers == new_form?.latest_answers or after.supports_corrections(key)
     })
 
     tx.guard_rule("no correction rests on a replaced answer", are_current)

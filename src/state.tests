@@ -205,10 +205,10 @@ test "revisions are kept, and give the current answers" {
   (id, form) = each(
     ("a", Form { ..stored, revisions: [] }),
     ("a", original.after(:call_back, "- one")),
-    ("a", Form { ..stored, revised: next.revised }),
-    ("a", Form { ..next, revised: stored.revised }),
+    ("a", Form { ..stored, latest_answers: next.latest_answers }),
+    ("a", Form { ..next, latest_answers: stored.latest_answers }),
     ("a", Form { ..stored, revisions: stored.revisions + stored.revisions }),
-    ("new", Form { ..original, revised: stored.revised }),
+    ("new", Form { ..original, latest_answers: stored.latest_answers }),
   )
 
   expect refusal(before, chief_role, state => state.forms.put(("s", id), form))
