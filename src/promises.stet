@@ -1,4 +1,4 @@
-// What the office is promised about the stored forms and corrections, for the claims in state.stet.
+// What the office is promised about the stored forms and corrections, for the claims on State.
 part of state
 
 // What each method that edits the State claims. A new State keeps the promises, so all do.
