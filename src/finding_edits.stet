@@ -36,8 +36,7 @@ fn State.is_sound(self, key: FormKey, correction: Correction) -> Bool {
   donor = @forms.get((key.0, correction.donor)) else return false
   checking.is_clean(survey.value, correction.applied_to(form.current()))
     and not correction.alters_any(form.confirmed)
-    and checking.is_clean(survey.value, donor.current())
-    and correction.has_values_of(donor.current())
+    and Lender(survey.value, donor.current()).can_lend(correction)
 }
 
 pub fn State.withdraw_findings(edit self, survey_id: Name) {

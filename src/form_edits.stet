@@ -128,14 +128,3 @@ fn State.replace_form(edit self, key: FormKey, take form: Form) {
 
   @forms.put(key, form)
 }
-
-// Returns the forms that borrow from `donor`, but couldn't if it had these answers.
-fn State.spoiled_loans(self, survey: Survey, donor: FormKey, answers: Answers) -> List<FormKey> {
-  claim every key: FormKey { result.has(key) == @is_spoiled(key, donor, survey, answers) }
-
-  loans = @findings.all_with_key(it => it.donor, donor).keys()
-  if not checking.is_clean(survey, answers) { return loans }
-  loans.filter(key => {
-    @findings.get(key) is some(:proposed(correction)) and not correction.has_values_of(answers)
-  })
-}

@@ -31,7 +31,8 @@ spec fn Searched.is_smallest(self, survey: Survey) -> Bool {
   @finding.is_smallest(survey, @form.current(), @form.confirmed)
 }
 
-// Returns what was found and saved.
+// Returns the forms that it searched and is done with. Their findings are saved, except for any
+// form whose answers were revised during the search.
 pub fn propose(
   request: Request,
   caller: SignedIn<Text>,
@@ -42,10 +43,10 @@ pub fn propose(
     loop {
       batch = database.read(request, state => search_forms(state, survey_id, selection))
       if batch.forms.is_empty() { return batch }
-      count = database.change(caller, (state, _) => save(edit state, batch))
-      if count == batch.forms.size { return batch }
-      if count > 0 {
-        return Batch { ..batch, forms: copy batch.forms[..count], has_more: true }
+      match database.change(caller, (state, _) => save(edit state, batch)) {
+        :done => return batch
+        :ended_early(at) => return Batch { ..batch, forms: copy batch.forms[..at], has_more: true }
+        :begin_again => continue
       }
     }
   })
@@ -122,12 +123,17 @@ fn repairer_for(state: State, survey_id: Name, survey: Survey) -> Repairer {
   repairer
 }
 
-// Stops at the first form for which something that the search rested on has changed since. Returns
-// how many came before it.
-fn save(edit state: State, batch: Batch) -> Size {
+// How far a batch got. A form is overtaken if something that its search rested on has changed
+// since.
+type Saving =
+  | done
+  | ended_early(at: Size)  // The form at this position, which isn't the first, was overtaken.
+  | begin_again            // The first was, so nothing is saved.
+
+fn save(edit state: State, batch: Batch) -> Saving {
   claim state.may_follow(old state)
 
-  if state.surveys.get(batch.survey_id) != batch.survey { return 0 }
+  if state.surveys.get(batch.survey_id) != batch.survey { return :begin_again }
   for at, searched in batch.forms {
     Searched { form_id, form, finding } = searched
     key = (batch.survey_id, form_id)
@@ -137,8 +143,12 @@ fn save(edit state: State, batch: Batch) -> Size {
     // stop here would let a run of call-backs hold up the batch, since a clean form waits for no
     // turn.
     if stored.current() != form.current() { continue }
-    if stored.confirmed != form.confirmed or state.has_correction(key) { return at }
-    if is_spoiled(state, batch, finding) { return at }
+    if stored.confirmed != form.confirmed
+        or state.has_correction(key)
+        or state.has_lost_donor(batch.survey_id, finding) {
+      return overtaken(at)
+    }
+
     proof if state.surveys.row(key.0) is some(survey) {
       repair.stays_smallest(
         finding,
@@ -151,16 +161,12 @@ fn save(edit state: State, batch: Batch) -> Size {
       )
     }
 
-    if not state.record(key, finding) { return at }
+    if not state.record(key, finding) { return overtaken(at) }
   }
 
-  batch.forms.size
+  :done
 }
 
-// Whether the finding's donor has been revised, and can no longer lend what it borrows.
-fn is_spoiled(state: State, batch: Batch, finding: Finding) -> Bool {
-  :proposed(correction) = finding else return false
-  donor = state.forms.get((batch.survey_id, correction.donor)) else panic("no form is removed")
-  answers = donor.latest_answers else return false
-  not (correction.has_values_of(answers) and checking.is_clean(batch.survey.value, answers))
+fn overtaken(at: Size) -> Saving {
+  if at == 0 { :begin_again } else { :ended_early(at) }
 }

@@ -36,7 +36,7 @@ test "a batch isn't saved once its survey, its form or its donor's loans have ch
   }
 
   before = state.findings.get(("s", "a"))
-  expect save(edit state, batch) == 0 and state.findings.get(("s", "a")) == before
+  expect save(edit state, batch) == :begin_again and state.findings.get(("s", "a")) == before
 }
 
 test "a batch is saved after its donor is revised, only if that can still lend what's borrowed" {
@@ -44,7 +44,7 @@ test "a batch is saved after its donor is revised, only if that can still lend w
   var state = office()
   batch = search_forms(state, "s", :one("a"))
   _ = state.revise(("s", "donor"), revision_of(1, :keying_slip, line))
-  expect save(edit state, batch) == if is_saved { 1 } else { 0 }
+  expect save(edit state, batch) == if is_saved { :done } else { :begin_again }
   expect state.has_correction(("s", "a")) == is_saved
 }
 
@@ -60,7 +60,7 @@ test "a batch keeps what it found before the first form that has been overtaken"
     else => _ = state.revise(("s", "far"), revision_of(1, :keying_slip, "- - none"))
   }
 
-  expect save(edit state, batch) == 1 and state.has_correction(("s", "a"))
+  expect save(edit state, batch) == :ended_early(1) and state.has_correction(("s", "a"))
   expect not state.findings.has(("s", "ab")) and not state.findings.has(("s", "b"))
 }
 
@@ -69,7 +69,7 @@ test "a batch leaves out a form whose answers have been revised, and saves the r
   batch = search_forms(state, "s", :page(none, 500))
   _ = state.revise(("s", "a"), revision_of(1, :keying_slip, each("- one", "- - many")))
   _ = state.revise(("s", "ab"), revision_of(1, :keying_slip, "- none"))  // This changes nothing.
-  expect save(edit state, batch) == 3
+  expect batch.ids() == ["a", "ab", "b"] and save(edit state, batch) == :done
   expect not state.findings.has(("s", "a")) and state.has_correction(("s", "ab"))
 }
 

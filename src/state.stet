@@ -1,7 +1,7 @@
 // The stored data. Rows are kept in memory, and each change is synced to a log on disk before its
 // response is sent. The parts have its edits, the rules that each is checked against, and the
 // promises that each is proved to keep.
-part survey_edits, form_edits, finding_edits, state_rules, promises
+part survey_edits, form_edits, finding_edits, lending, state_rules, promises
 
 import server/saved_state { Tx }
 import server/store
@@ -44,22 +44,5 @@ pub fn State.new() -> State {
 }
 
 pub const database = saved_state.Database<State>.new()
-
-// Returns how many corrections borrow from this form.
-pub fn State.loans(self, key: FormKey) -> Int {
-  claim result == borrowers(@findings, key)
-
-  count = @findings.count_by(it => it.donor, key)
-
-  // The index has every row that borrows from the form, and no other.
-  spec indexed = @findings.rows_with(it => it.donor, key)
-  spec rows = @findings.entries().filter(((id, finding)) => borrows(id, finding, key))
-  prove every (id, _) in rows { indexed.has(id) }
-  prove rows.all_distinct(row => row.0)
-  proof pigeonhole(rows, row => row.0, indexed.keys())
-  prove every id in indexed.keys() { rows.map(row => row.0).has(id) }
-  proof pigeonhole(indexed.keys(), id => id, rows.map(row => row.0))
-  count
-}
 
 pub fn State.has_correction(self, key: FormKey) -> Bool { @findings.get(key) is some(:proposed(_)) }
