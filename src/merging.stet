@@ -4,8 +4,37 @@
 // search settles a conflict at a time, so merging them lets it rule out those categories together.
 part of model
 
-// A field, and the other terms of a conflict.
-type Shape = (Size, List<(Size, List<u64>)>)
+// All of a conflict but the values of its `code`, which is the field with the most categories.
+data Shape { code: Size, others: List<TermKey> }
+
+// A term, in a form that a Map can look up.
+data TermKey { field: Size, values: List<u64> }
+
+fn Conflict.shape(self, fields: [Field]) -> Shape {
+  claim @has_shape(result)
+
+  code = @terms.max_by(term => fields[term.field].values.size) else panic("a conflict has a term")
+  others = @terms.filter_map(term => {
+    if term.field == code.field { return none }
+    TermKey { field: term.field, values: copy term.values.key() }
+  })
+
+  Shape { code: code.field, others }
+}
+
+spec fn Conflict.has_shape(self, shape: Shape) -> Bool {
+  (any term in @terms { term.field == shape.code })
+    and (every term in @terms {
+      term.field == shape.code or any key in shape.others { term.has_key(key) }
+    })
+    and every key in shape.others {
+      key.field != shape.code and any term in @terms { term.has_key(key) }
+    }
+}
+
+spec fn Term.has_key(self, key: TermKey) -> Bool {
+  @field == key.field and @values.key() == key.values[..]
+}
 
 // The result has the same combinations in fewer conflicts, and keeps their order.
 fn merged(fields: [Field], take conflicts: List<Conflict>) -> List<Conflict> {
@@ -19,35 +48,56 @@ fn merged(fields: [Field], take conflicts: List<Conflict>) -> List<Conflict> {
 
   var kept = List<Conflict>(), places = Map<Shape, Size>()
   for conflict in take conflicts {
-    code = conflict.terms.max_by(term => fields[term.field].values.size)
-      else panic("a conflict has a term")
-    others = conflict.terms.filter_map(term => {
-      if term.field == code.field { none } else { some((term.field, copy term.values.key())) }
-    })
+    invariant every shape, at in places { at < kept.size and kept[at].has_shape(shape) }
 
-    at = places.get_or_insert((code.field, others), kept.size)
-    if at == kept.size { kept.push(conflict) } else { kept[at].absorb(conflict, code.field) }
+    invariant every a, i in places {
+      every b, j in places { i != j or a == b }
+    }
+
+    shape = conflict.shape(fields)
+    if places.get(shape) is some(at) {
+      kept[at].absorb(conflict, shape)
+      prove every known, place in places { kept[place].has_shape(known) } by {
+        if place == at { prove identical(known, shape) }
+      }
+    } else {
+      places[shape] = kept.size
+      kept.push(conflict)
+      prove every known, place in places { place < kept.size and kept[place].has_shape(known) }
+    }
   }
 
   kept
 }
 
-// The two have to be the same, apart from their values for `field`.
-fn Conflict.absorb(edit self, other: Conflict, field: Size) {
+fn Conflict.absorb(edit self, other: Conflict, shape: Shape) {
   proved require other.terms.all_distinct(term => term.field)
   proved require @terms.all_distinct(term => term.field)
-  require other.terms.all(term => {
-    @terms.any(
-      own => own.field == term.field and (own.field == field or term.values.has_all(own.values))
-    )
-  })
-
+  proved require @has_shape(shape) and other.has_shape(shape)
+  claim @has_shape(shape)
   claim identical(@terms.map(term => term.field), (old @terms).map(term => term.field))
   claim every choice: Choice {
     if (old self).is_avoided_by(choice) and other.is_avoided_by(choice) { @is_avoided_by(choice) }
   }
 
-  at = @terms.find_where(term => term.field == field) else panic("both have the field")
-  added = other.terms.first_where(term => term.field == field) else panic("both have the field")
+  prove every term in other.terms {
+    term.field == shape.code or any own in @terms {
+      own.field == term.field
+        and every value: Int { own.values.has(value) == term.values.has(value) }
+    }
+  } by {
+    if shape.others.first_where(key => term.has_key(key)) is some(key)
+        and @terms.first_where(own => own.has_key(key)) is some(own) {
+      same_key_same_values(own.values, term.values)
+    }
+  }
+
+  at = @terms.find_where(term => term.field == shape.code) else panic("both have the code")
+  added = other.terms.first_where(term => term.field == shape.code) else panic("both have the code")
   @terms[at].values.add_all(added.values)
+}
+
+proof fn same_key_same_values(a: BitSet, b: BitSet) {
+  require a.key() == b.key()
+  claim every value: Int { a.has(value) == b.has(value) }
 }
