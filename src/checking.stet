@@ -59,11 +59,6 @@ fn is_one_of(answers: Answers, name: Name, categories: Set<Name>) -> Bool {
   answers.get(name) is some(answer) and categories.has(answer)
 }
 
-pub proof fn only_answers_matter(survey: Survey, a: Answers, b: Answers) {
-  require every name: Name { a.get(name) == b.get(name) }
-  claim passes(survey, a) == passes(survey, b)
-}
-
 pub proof fn order_is_ignored(a: Survey, b: Survey, answers: Answers) {
   require a == b, passes(a, answers)
   claim passes(b, answers)

@@ -10,7 +10,9 @@ import ./survey { Name, Survey }
 // The last four are the search's findings.
 pub type Status =
   | clean
-  | pending  // It needs repair, and hasn't been searched under the survey's current rules.
+  // It needs repair, and has no finding. Either its search was cut off, or a change to the survey,
+  // its limit or its donor has withdrawn the finding, or the chief has.
+  | pending
   | proposed
   | no_donor
   | impossible

@@ -31,7 +31,7 @@ pub type State {
   // By the survey's id. A survey is large, so readers share it and don't copy it.
   pub readonly surveys: store.Table<Name, Frozen<Survey>> = store.Table(),
   pub readonly forms: store.Table<FormKey, Form> = store.Table(),
-  // Only for forms that aren't clean, and that have been searched under the current rules.
+  // Only for forms that aren't clean. One that has none is `pending`.
   pub readonly findings: Findings = store.Table(),
 }
 

@@ -5,8 +5,9 @@ import server/http
 import server/slots
 import ./survey { Name }
 
-// For the routes that search, or wait for a turn. The server stops a request at 40 times its `cpu`,
-// so that has to cover the whole time limit.
+// For the routes that search, wait for a turn, or check every form of a survey, as the report and
+// the list of forms do. The server stops a request at 40 times its `cpu`, so that has to cover the
+// whole time limit.
 pub const long_request = http.Options { time_limit: 2m, cpu: 3s }
 
 // Calls `work` after the survey's earlier callers, or fails if the request runs out of time first.
