@@ -12,6 +12,7 @@ import ./harness {
 const question_count = 200
 const form_count = 10_000
 const faulty_count = 600
+const first_faulty = form_count - faulty_count
 const assistant_count = 3
 
 // The questions are in a ring. After the category c, the next answer mustn't be c + 1, of 5.
@@ -32,13 +33,20 @@ fn largest_survey() -> Survey {
   survey
 }
 
+// It has none of the questions that the forms answer.
+fn replaced_survey() -> Survey {
+  var survey = Survey { questions: Map(), rules: Map(), donor_limit: 1 }
+  for name, question in largest_survey().questions { survey.questions["new {name}"] = question }
+  survey
+}
+
 fn is_doubtful(question: Int) -> Bool { question % 20 == 10 }
 
 // A clean form gives one answer throughout. A faulty one breaks a rule at each doubtful question.
 fn form(number: Int) -> Text {
   var answers = Map<Text, Text>()
   for q in 0..question_count {
-    slip = if number >= form_count - faulty_count and is_doubtful(q) { 1 } else { 0 }
+    slip = if number >= first_faulty and is_doubtful(q) { 1 } else { 0 }
     answers["q{q}"] = "c{(number + slip) % 5}"
   }
 
@@ -56,10 +64,110 @@ fn call_back(api: web.Client, form_id: Str, number: Int, category: Int) -> Form 
   json.decode<Form>(put(api, "/surveys/big/forms/{form_id}/revisions/{number}", body).body)
 }
 
-// Revises a donor as often as it may be, which ends at its original answers. Then it phones every
-// faulty form during a search.
-fn check_revisions(api: web.Client) {
-  first_faulty = form_count - faulty_count
+fn store(api: web.Client, survey: Survey) { _ = put(api, "/surveys/big", json.encode(survey)) }
+
+fn report(api: web.Client) -> Report { api.get_json<Report>("/surveys/big/report") }
+
+// Leaves every faulty form pending, under the largest survey.
+fn withdraw_all(api: web.Client) {
+  store(api, largest_survey())
+  _ = api.request("/surveys/big/corrections", web.Request { method: "DELETE" })
+}
+
+// Leaves every faulty form corrected, under the largest survey.
+fn correct_all(api: web.Client) {
+  store(api, largest_survey())
+  search_backlog(api, "big")
+}
+
+// Each doubtful question has to have these counts, and the others none.
+fn expect_report(api: web.Client, clean: Int, doubtful: Repairs) {
+  counts = report(api)
+  if counts.statuses["clean"] != clean { panic("the wrong number of forms are clean") }
+  untouched = Repairs { needed_repair: 0, proposed: 0, revised: 0 }
+  for q in 0..question_count {
+    if counts.questions["q{q}"] != if is_doubtful(q) { doubtful } else { untouched } {
+      panic("the report is wrong about q{q}")
+    }
+  }
+}
+
+fn expect_all_corrected(api: web.Client) {
+  repairs = Repairs { needed_repair: faulty_count, proposed: faulty_count, revised: 0 }
+  expect_report(api, clean: first_faulty, doubtful: repairs)
+}
+
+// The rules come after most of the forms, which makes this quicker. The last few forms' searches
+// are long, and run at the same time.
+fn fill_survey(api: web.Client) {
+  store(api, Survey { ..largest_survey(), rules: Map() })
+  early = form_count - assistant_count
+  _ = tasks.map_index(16, first => {
+    for number in first..early by 16 { _ = submit(api, number) }
+  })
+
+  store(api, largest_survey())
+  for found in tasks.map_index(assistant_count, i => submit(api, early + i)) {
+    if found.status != "proposed" or found.fields_to_change.size != 10 {
+      panic("a form wasn't repaired")
+    }
+  }
+}
+
+// The backlog takes two requests, so it's done well before an assistant has sent eight forms that
+// want the same donors.
+fn check_backlog_isnt_held_up(api: web.Client) {
+  withdraw_all(api)
+  (searched_at, sent_at) = tasks.all(
+    () => {
+      search_backlog(api, "big")
+      Clock.monotonic()
+    },
+    () => {
+      for number in form_count - 8..form_count { _ = submit(api, number) }
+      Clock.monotonic()
+    },
+  )
+
+  if searched_at > sent_at { panic("the backlog had to wait until the assistant stopped") }
+  expect_all_corrected(api)
+}
+
+fn check_kill_loses_nothing(api: web.Client, edit server: exec.Child) {
+  correct_all(api)
+  _ = exec.stop(server, :kill, 0s)
+  server = harness.start()
+  expect_all_corrected(api)
+}
+
+fn check_new_questions_are_blank(api: web.Client) {
+  store(api, replaced_survey())
+  if report(api).questions.count((_, it) => it.needed_repair == form_count) != question_count {
+    panic("the report has lost blanks")
+  }
+}
+
+// No donor has lent twice, so only a limit of 0 withdraws anything.
+fn check_limits(api: web.Client) {
+  correct_all(api)
+  expect_all_corrected(api)
+  corrected = report(api)
+  for limit in [form_count, 1] {
+    store(api, Survey { ..largest_survey(), donor_limit: limit })
+    if report(api) != corrected { panic("a limit of {limit} has changed the report") }
+  }
+
+  for limit in [0, 1] {
+    store(api, Survey { ..largest_survey(), donor_limit: limit })
+    if report(api).statuses["pending"] != faulty_count {
+      panic("a correction has outlasted a limit of 0")
+    }
+  }
+}
+
+// The last revision puts the donor's original answers back.
+fn check_fifty_revisions_of_a_donor(api: web.Client) {
+  correct_all(api)
   borrower = api.get_json<Form>("/surveys/big/forms/{first_faulty}")
   donor = borrower.correction?.donor else panic("a form wasn't repaired")
   for number in 1..=50 {
@@ -68,8 +176,10 @@ fn check_revisions(api: web.Client) {
     expected: List<Text> = if number == 1 { ["{first_faulty}"] } else { [] }
     if revised.withdrawn != expected { panic("the wrong corrections were withdrawn") }
   }
+}
 
-  _ = api.request("/surveys/big/corrections", web.Request { method: "DELETE" })
+fn check_call_backs_during_a_search(api: web.Client) {
+  withdraw_all(api)
   _ = tasks.all(
     () => search_backlog(api, "big"),
     () => {
@@ -77,110 +187,40 @@ fn check_revisions(api: web.Client) {
     },
   )
 
-  report = api.get_json<Report>("/surveys/big/report")
-  if report.statuses["clean"] != form_count { panic("a call-back left its form unclean") }
-  for q in 0..question_count {
-    expected = if is_doubtful(q) { faulty_count } else { 0 }
-    if report.questions["q{q}"]
-        != Repairs { needed_repair: expected, proposed: 0, revised: expected } {
-      panic("the report is wrong about the revisions of q{q}")
-    }
+  repairs = Repairs { needed_repair: faulty_count, proposed: 0, revised: faulty_count }
+  expect_report(api, clean: form_count, doubtful: repairs)
+}
+
+fn check_confirmed_questions_stay(api: web.Client) {
+  last_clean = first_faulty - 1
+  _ = call_back(api, "{last_clean}", 1, last_clean)
+  request = web.Request { method: "PUT", body: :json(json.encode(replaced_survey())) }
+  if not (api.send("/surveys/big", request) is :response(reply) and reply.status == 409) {
+    panic("a confirmed question was dropped")
   }
 }
 
-// Returns the report under the new limit.
-fn set_limit(api: web.Client, donor_limit: Int) -> Report {
-  _ = put(api, "/surveys/big", json.encode(Survey { ..largest_survey(), donor_limit }))
-  api.get_json<Report>("/surveys/big/report")
+// On Windows, :term is a kill.
+fn check_clean_stop(server: exec.Child) {
+  if exec.stop(server, :term, 10s) is not :exited(0) and Process.system() is not :windows {
+    panic("the server didn't stop cleanly")
+  }
 }
 
-// No donor has lent twice, so only a limit of 0 withdraws anything.
-fn check_limits(api: web.Client, report: Report) {
-  for limit in [form_count, 1] {
-    if set_limit(api, limit) != report { panic("a limit of {limit} has changed the report") }
-  }
-
-  for limit in [0, 1] {
-    if set_limit(api, limit).statuses["pending"] != faulty_count {
-      panic("a correction has outlasted a limit of 0")
-    }
-  }
-
-  search_backlog(api, "big")
-}
-
+// The forms take a while to send, so the checks share them. Each stores the survey and the
+// corrections that it needs.
 fn main() {
   var server = harness.start()
   api = harness.log_in()
+  fill_survey(api)
+  check_backlog_isnt_held_up(api)
+  check_kill_loses_nothing(api, edit server)
+  check_new_questions_are_blank(api)
+  check_limits(api)
 
-  // The rules come after most of the forms, so that there's a backlog to search.
-  _ = put(api, "/surveys/big", json.encode(Survey { ..largest_survey(), rules: Map() }))
-  backlog = form_count - assistant_count
-  _ = tasks.map_index(16, first => {
-    for number in first..backlog by 16 { _ = submit(api, number) }
-  })
-
-  _ = put(api, "/surveys/big", json.encode(largest_survey()))
-
-  // These searches are long, and run at the same time.
-  for found in tasks.map_index(assistant_count, i => submit(api, backlog + i)) {
-    if found.status != "proposed" or found.fields_to_change.size != 10 {
-      panic("a form wasn't repaired")
-    }
-  }
-
-  // The backlog takes two requests, so it's done well before an assistant has sent eight forms
-  // that want the same donors.
-  (searched_at, sent_at) = tasks.all(
-    () => {
-      search_backlog(api, "big")
-      Clock.monotonic()
-    },
-    () => {
-      for number in backlog - 8..backlog { _ = submit(api, number) }
-      Clock.monotonic()
-    },
-  )
-
-  if searched_at > sent_at { panic("the backlog had to wait until the assistant stopped") }
-
-  // It's all really on the disk.
-  _ = exec.stop(server, :kill, 0s)
-  server = harness.start()
-  report = api.get_json<Report>("/surveys/big/report")
-  if report.statuses["clean"] != form_count - faulty_count { panic("a clean form is lost") }
-  for q in 0..question_count {
-    expected = if is_doubtful(q) { faulty_count } else { 0 }
-    if report.questions["q{q}"]
-        != Repairs { needed_repair: expected, proposed: expected, revised: 0 } {
-      panic("the report is wrong about q{q}")
-    }
-  }
-
-  // With every question replaced, each form is blank on all of them.
-  var replaced = Survey { questions: Map(), rules: Map(), donor_limit: 1 }
-  for name, question in largest_survey().questions { replaced.questions["new {name}"] = question }
-  _ = put(api, "/surveys/big", json.encode(replaced))
-  blanks = api.get_json<Report>("/surveys/big/report").questions
-  if blanks.count((_, repairs) => repairs.needed_repair == form_count) != question_count {
-    panic("the report has lost blanks")
-  }
-
-  _ = put(api, "/surveys/big", json.encode(largest_survey()))
-  search_backlog(api, "big")
-  check_limits(api, report)
-  check_revisions(api)
-
-  // The call-backs have confirmed every question.
-  refused =
-    api.send("/surveys/big", web.Request { method: "PUT", body: :json(json.encode(replaced)) })
-  if not (refused is :response(reply) and reply.status == 409) {
-    panic("a confirmed question was dropped")
-  }
-
-  // On Windows, :term is a kill.
-  stopped = exec.stop(server, :term, 10s)
-  if stopped is not :exited(0) and Process.system() is not :windows {
-    panic("the server didn't stop cleanly")
-  }
+  // These come last, since a call-back can't be undone.
+  check_fifty_revisions_of_a_donor(api)
+  check_confirmed_questions_stay(api)
+  check_call_backs_during_a_search(api)
+  check_clean_stop(server)
 }
