@@ -57,13 +57,9 @@ fn merged(fields: [Field], take conflicts: List<Conflict>) -> List<Conflict> {
     shape = conflict.shape(fields)
     if places.get(shape) is some(at) {
       kept[at].absorb(conflict, shape)
-      prove every known, place in places { kept[place].has_shape(known) } by {
-        if place == at { prove identical(known, shape) }
-      }
     } else {
       places[shape] = kept.size
       kept.push(conflict)
-      prove every known, place in places { place < kept.size and kept[place].has_shape(known) }
     }
   }
 

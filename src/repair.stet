@@ -221,8 +221,6 @@ fn Repairer.choose_fields(
     prove every changed: List<Name> {
       total_price(@survey, changed) >= cost_of_any_change * changed.size
         and if changed.size == 1 { total_price(@survey, changed) == price(@survey, changed[0]) }
-    } by {
-      price_is_count_and_trust(@survey, changed)
     }
 
     return Cheapest { repair: first.repair(@model), fixes }
