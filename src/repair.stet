@@ -125,12 +125,9 @@ pub fn Repairer.repair(
   claim if result is :too_hard { not has_one_field_repair(@survey, answers, confirmed) }
 
   form = CodedForm(@model, answers, confirmed)
-  deadline = meter.deadline_in(max_steps)
-  found = @choose_fields(form, edit meter, deadline) catch OutOfSteps(_) { return :too_hard }
+  found = @choose_fields(form, edit meter, max_steps) catch OutOfSteps(_) { return :too_hard }
   cheapest = found else return :impossible
-
-  later = deadline.later_by(steps_for_donor)
-  chosen = @choose_donor(form, cheapest, edit meter, later) catch OutOfSteps(_) { return :too_hard }
+  chosen = @choose_donor(form, cheapest, edit meter) catch OutOfSteps(_) { return :too_hard }
   loan = chosen else {
     names = cheapest.repair.fields.map(field => @model.fields[field].name)
     proof cheapest_is_unbeaten(@survey, @model, answers, confirmed, cheapest.repair, names)
@@ -174,17 +171,15 @@ fn CodedForm.options(self, others: fn(Size) -> BitSet) -> List<BitSet> {
 }
 
 // The least that would put a form right. Other sets of fields may tie with `repair`, and a donor
-// may suit just one of them. If one change would do, `fixes` has all that tie, and otherwise it's
-// empty.
-data Cheapest { repair: Repair, fixes: List<Fix> }
+// may suit just one of them.
+data Cheapest { repair: Repair, ties: Ties }
+
+type Ties =
+  | listed(List<Fix>)          // One change would do, and these are all that tie.
+  | unlisted(until: Deadline)  // It takes several, so each donor needs a search.
 
 // Returns none if nothing would put the form right.
-fn Repairer.choose_fields(
-  self,
-  form: CodedForm,
-  edit meter: Meter,
-  deadline: Deadline,
-) -> Cheapest? {
+fn Repairer.choose_fields(self, form: CodedForm, edit meter: Meter, max_steps: Int) -> Cheapest? {
   proved require form.suits(@model)
   claim if succeeds {
     match result {
@@ -195,7 +190,7 @@ fn Repairer.choose_fields(
   }
 
   claim if has_one_field_repair(@survey, form.answers, form.confirmed) {
-    succeeds and result is some(cheapest) and not cheapest.fixes.is_empty()
+    succeeds and result is some(cheapest) and cheapest.ties is :listed(_)
   }
 
   any_value = form.options(field => @model.fields[field].all_values())
@@ -223,9 +218,11 @@ fn Repairer.choose_fields(
         and if changed.size == 1 { total_price(@survey, changed) == price(@survey, changed[0]) }
     }
 
-    return Cheapest { repair: first.repair(@model), fixes }
+    return Cheapest { repair: first.repair(@model), ties: :listed(fixes) }
   }
 
+  // The limit only starts here, so the look for a single change takes nothing from it.
+  deadline = meter.deadline_in(max_steps)
   found =
     search.cheapest(@model.conflicts, costs_in(@model), form.given, any_value, edit meter, deadline)
 
@@ -240,38 +237,33 @@ fn Repairer.choose_fields(
     repair_is_solution(@survey, @model, form, all_options, changed, corrected)
   }
 
-  Cheapest { repair: try found, fixes: [] }
+  Cheapest { repair: try found, ties: :unlisted(deadline.later_by(steps_for_donor)) }
 }
 
 // The donor at this position has values that fit the repair's fields.
 data Loan { donor: Size, repair: Repair }
 
 // Returns the most similar donor whose values fit a smallest set of fields, if there is one.
-fn Repairer.choose_donor(
-  self,
-  form: CodedForm,
-  cheapest: Cheapest,
-  edit meter: Meter,
-  deadline: Deadline,
-) -> Loan? {
+fn Repairer.choose_donor(self, form: CodedForm, cheapest: Cheapest, edit meter: Meter) -> Loan? {
   proved require form.suits(@model) and cheapest.suits(@model)
-  claim succeeds or cheapest.fixes.is_empty()
+  claim succeeds or cheapest.ties is :unlisted(_)
   claim if succeeds and result is some(loan) { loan.is_within(@model, cheapest.repair.cost) }
 
-  if cheapest.fixes.is_empty() {
-    @donor_for_cost(form, cheapest.repair.cost, edit meter, deadline)
-  } else {
-    @donor_for_fixes(form, cheapest)
+  match cheapest.ties {
+    :listed(fixes) => @donor_for_fixes(form, fixes)
+    :unlisted(deadline) => @donor_for_cost(form, cheapest.repair.cost, edit meter, deadline)
   }
 }
 
-fn Repairer.donor_for_fixes(self, form: CodedForm, cheapest: Cheapest) -> Loan? {
-  proved require cheapest.suits(@model)
-  claim if result is some(loan) { loan.is_within(@model, cheapest.repair.cost) }
+fn Repairer.donor_for_fixes(self, form: CodedForm, fixes: [Fix]) -> Loan? {
+  proved require every fix in fixes { fix.field < @model.fields.size }
+  claim if result is some(loan) {
+    any fix in fixes { loan.is_within(@model, costs_in(@model)[fix.field]) }
+  }
 
   for donor in @donors_by_similarity(form.given) {
     values = @donors[donor].values
-    fix = cheapest.fixes.first_where(each => each.values.has(values[each.field])) else continue
+    fix = fixes.first_where(each => each.values.has(values[each.field])) else continue
     return Loan { donor, repair: fix.repair(@model) }
   }
 

@@ -69,6 +69,20 @@ test "a search that runs out of steps proposes nothing" {
   expect repairer.outcome(no_boats, steps: 0) == "boats=one from d0"  // One change needs none.
 }
 
+test "neither the look for a single change nor the donor uses the steps for a form's fields" {
+  line = "fishing none few none north"
+  coded = model.of(business())
+  options = coded.fields.map(field => field.all_values())
+  var meter = Meter()
+  deadline = meter.deadline_in(steps_for_fields)
+  given = coded.values_of(answers_of(line))
+  _ = search.cheapest(coded.conflicts, costs_in(coded), given, options, edit meter, deadline)
+
+  var repairer = repairer_with(["fishing one few low north"])
+  expect repairer.outcome(line, steps: meter.steps - 1) == "too hard"
+  expect repairer.outcome(line, steps: meter.steps) == "boats=one payroll=low from d0"
+}
+
 test "one wrong answer is repaired when 9,000 nearer forms have nothing to lend" {
   var rng = random.new(1)
   survey = worlds.with_idle_rules(edit rng, business())

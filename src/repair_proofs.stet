@@ -65,9 +65,12 @@ spec fn CodedForm.suits(self, model: Model) -> Bool {
 }
 
 spec fn Cheapest.suits(self, model: Model) -> Bool {
-  @repair.is_priced_by(costs_in(model)) and every fix in @fixes {
-    fix.field < model.fields.size and costs_in(model)[fix.field] <= @repair.cost
-  }
+  @repair.is_priced_by(costs_in(model))
+    and if @ties is :listed(fixes) {
+      every fix in fixes {
+        fix.field < model.fields.size and costs_in(model)[fix.field] <= @repair.cost
+      }
+    }
 }
 
 spec fn Loan.is_within(self, model: Model, cost: Int) -> Bool {

@@ -4,8 +4,8 @@
 //
 // These limits keep a request well within the time that `turns.long_request` gives it.
 
-// For choosing a form's fields. It's about a second of work, or four under the largest rules. A
-// form that one change would put right has no limit, but its steps count toward the batch's.
+// For choosing a form's fields. It's about a second of work, or four under the largest rules. The
+// look for a single change comes first and has no limit, but its steps count toward the batch's.
 pub const steps_for_fields = 100_000_000
 
 // For choosing its donor, on top of what the fields left over. It doesn't grow with the donors or
